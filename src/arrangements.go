@@ -1,0 +1,120 @@
+// The Go side of arrangements.stet. stet adds its types and a main function to this package.
+package main
+
+import (
+	"context"
+	"math/big"
+	"math/bits"
+	"slices"
+)
+
+// A row holds the counts of consecutive totals, each in a slot of the same number of words. A slot
+// has room for the number of all arrangements, so nothing carries from one into the next, and one
+// addition of big numbers adds a whole run of counts.
+type row []big.Word
+
+// Short runs stay in the processor's cache between being multiplied, added and stored.
+const slotsPerRun = 256
+
+// An adder adds rows together, and reuses its scratch numbers.
+type adder struct {
+	slotWords    int
+	product, sum big.Int
+}
+
+// add returns target with factor times source added to it, starting at the slot firstSlot.
+func (a *adder) add(target row, firstSlot int, source row, factor *big.Int) row {
+	at := firstSlot * a.slotWords
+	if missing := at + len(source) - len(target); missing > 0 {
+		target = append(target, make(row, missing)...)
+	}
+
+	isOne := factor.BitLen() == 1
+	var addend, existing big.Int
+	for start := 0; start < len(source); start += slotsPerRun * a.slotWords {
+		end := min(start+slotsPerRun*a.slotWords, len(source))
+		term := addend.SetBits(source[start:end])
+		if !isOne {
+			term = a.product.Mul(term, factor)
+		}
+
+		// The sum has at least as many words as what it replaces, so nothing stale is left.
+		window := target[at+start : at+end]
+		copy(window, a.sum.Add(existing.SetBits(window), term).Bits())
+	}
+	return target
+}
+
+// commonStep returns the largest number that divides every gap between the sorted ranks.
+func commonStep(ranks []Int) Int {
+	step := 0
+	for _, rank := range ranks {
+		for gap := rank - ranks[0]; gap != 0; {
+			step, gap = gap, step%gap
+		}
+	}
+	return max(step, 1)
+}
+
+// binomials returns the number of ways to choose 0, 1 and so on up to limit of n things.
+func binomials(n, limit int) []*big.Int {
+	ways := []*big.Int{big.NewInt(1)}
+	for k := 1; k <= limit; k++ {
+		next := new(big.Int).Mul(ways[k-1], big.NewInt(int64(n-k+1)))
+		ways = append(ways, next.Quo(next, big.NewInt(int64(k))))
+	}
+	return ways
+}
+
+// Count goes through the groups of tied ranks from the lowest up. After each group, rows[size] has
+// the counts of the ways to choose that many of the samples so far.
+func Count(ctx context.Context, ranks []Int, chosen Int) []Tally {
+	ranks = slices.Sorted(slices.Values(ranks))
+	step := commonStep(ranks)
+
+	// The first slot of rows[size] is for the total lowest[size], and the slots are step apart.
+	lowest := make([]Int, chosen+1)
+	for size := 1; size <= chosen; size++ {
+		lowest[size] = lowest[size-1] + ranks[size-1]
+	}
+
+	all := new(big.Int).Binomial(int64(len(ranks)), int64(chosen))
+	adder := adder{slotWords: (all.BitLen() + bits.UintSize - 1) / bits.UintSize}
+	rows := make([]row, chosen+1)
+	rows[0] = make(row, adder.slotWords)
+	rows[0][0] = 1
+
+	for start, end := 0, 0; start < len(ranks); start = end {
+		if ctx.Err() != nil {
+			return nil // The caller has gone, and won't see this.
+		}
+		for end < len(ranks) && ranks[end] == ranks[start] {
+			end++
+		}
+		ways := binomials(end-start, min(end-start, chosen))
+
+		// A smaller choice can't be completed from the samples that remain. Leaving those out is
+		// also what keeps each count within its slot.
+		smallest := max(chosen-(len(ranks)-end), 0)
+
+		// Going down means that each row is read before this group is added to it.
+		for size := min(chosen, end); size >= smallest; size-- {
+			for taken := max(size-start, 1); taken <= min(size, end-start); taken++ {
+				rest := size - taken
+				firstSlot := (lowest[rest] + taken*ranks[start] - lowest[size]) / step
+				rows[size] = adder.add(rows[size], firstSlot, rows[rest], ways[taken])
+			}
+		}
+		clear(rows[:smallest])
+	}
+
+	var tallies []Tally
+	for at := 0; at < len(rows[chosen]); at += adder.slotWords {
+		count := new(big.Int).SetBits(rows[chosen][at : at+adder.slotWords])
+		if count.Sign() != 0 {
+			total := lowest[chosen] + at/adder.slotWords*step
+			tallies = append(tallies, Tally{Total: total, Count: count})
+		}
+	}
+	return tallies
+}
