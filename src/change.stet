@@ -1,0 +1,109 @@
+// Decides whether timings changed, by the user's two thresholds.
+import big { Nat }
+import ./evidence { Evidence, Timing, lead_of, order, swapping_negates_the_lead }
+
+pub type Probability = Decimal(9)
+pub type Alpha = Probability where 0 < it < 1, "must be above 0 and below 1"
+pub type Percent = Decimal(2)
+pub type MinShift = Percent where it >= 0, "can't be negative"
+
+pub data Thresholds { alpha: Alpha, min_shift: MinShift }
+
+const certainty = 1_000_000_000     // The units of a Probability in 1.
+pub const hundred_percent = 10_000  // The units of a Percent in 100%.
+
+pub type Change = slower | faster
+
+pub fn times(number: Nat, factor: u64) -> Nat {
+  claim result.value() == number.value() * factor
+
+  number.mul(Nat.from_u64(factor))
+}
+
+// The evidence threshold: the p-value is at most alpha.
+pub spec fn passes_evidence(evidence: Evidence, alpha: Alpha) -> Bool {
+  evidence.extreme.value() * 1_000_000_000 <= evidence.all.value() * alpha.units
+}
+
+pub fn is_significant(evidence: Evidence, alpha: Alpha) -> Bool {
+  claim result == passes_evidence(evidence, alpha)
+
+  times(evidence.extreme, certainty).compare(times(evidence.all, u64(alpha.units))) <= 0
+}
+
+pub spec fn grew_by(from: Timing, to: Timing, shift: MinShift) -> Bool {
+  to.value() > from.value() and (to.value() - from.value()) * 10_000 >= from.value() * shift.units
+}
+
+// The size threshold: more than half of all pairs of timings grew by at least the shift. That's the
+// same as saying that the median pair did.
+pub spec fn passes_size(from: [Timing], to: [Timing], shift: MinShift) -> Bool {
+  2 * to.sum(timing => from.count(other => grew_by(other, timing, shift))) > from.size * to.size
+}
+
+fn has_grown(from: Timing, to: Timing, shift: MinShift) -> Bool {
+  claim result == grew_by(from, to, shift)
+
+  to.compare(from) > 0
+    and times(to, hundred_percent).compare(times(from, u64(shift.units) + hundred_percent)) >= 0
+}
+
+fn mostly_grew(from: [Timing], to: [Timing], shift: MinShift) -> Bool {
+  claim result == passes_size(from, to, shift)
+
+  grown = to.sum(timing => from.count(other => has_grown(other, timing, shift)))
+  2 * grown > from.size * to.size
+}
+
+pub fn detect(
+  before: [Timing],
+  after: [Timing],
+  evidence: Evidence,
+  thresholds: Thresholds,
+) -> Change? {
+  // **Both thresholds.** A change is reported when it passes both, and only then.
+  spec is_proven = passes_evidence(evidence, thresholds.alpha)
+  claim (result == :slower) == (is_proven and passes_size(before, after, thresholds.min_shift))
+  claim (result == :faster) == (is_proven and passes_size(after, before, thresholds.min_shift))
+
+  // Nobody is blamed for a slowdown unless more pairs got slower than got faster.
+  claim if result == :slower { lead_of(before, after) > 0 }
+
+  proof growth_leads(before, after, thresholds.min_shift)
+  proof growth_leads(after, before, thresholds.min_shift)
+  proof swapping_negates_the_lead(before, after)
+
+  if not is_significant(evidence, thresholds.alpha) { return none }
+  if mostly_grew(before, after, thresholds.min_shift) { return :slower }
+  if mostly_grew(after, before, thresholds.min_shift) { return :faster }
+  none
+}
+
+proof fn growth_leads_at(from: [Timing], timing: Timing, shift: MinShift) {
+  claim from.sum(other => order(other, timing))
+    >= 2 * from.count(other => grew_by(other, timing, shift)) - from.size
+
+  if from.size > 0 { growth_leads_at(from[..from.size - 1], timing, shift) }
+}
+
+proof fn growth_leads(from: [Timing], to: [Timing], shift: MinShift) {
+  claim lead_of(from, to)
+    >= 2 * to.sum(timing => from.count(other => grew_by(other, timing, shift)))
+      - from.size * to.size
+
+  if to.last() is some(last) {
+    growth_leads(from, to[..to.size - 1], shift)
+    growth_leads_at(from, last, shift)
+  }
+}
+
+// Running the same code twice with the same results never fails a build, whatever Go says.
+pub proof fn the_same_timings_never_change(
+  timings: [Timing],
+  evidence: Evidence,
+  thresholds: Thresholds,
+) {
+  claim if detect(timings, timings, evidence, thresholds) returns change { change is none }
+
+  swapping_negates_the_lead(timings, timings)
+}
