@@ -1,0 +1,97 @@
+// Reads files of timings, where each line is a benchmark's name and one or more of its timings.
+import big { Nat }
+import ./evidence { Timing }
+
+// A timing exactly as it was written: `digits` divided by 10 to the power `places`.
+type Reading { digits: Nat, places: Int }
+
+// The timings in one file, by benchmark, in the order that they were taken.
+pub type Run { readings: Map<Text, List<Reading>> }
+
+pub type InputError =
+  | not_utf8(line: Int)
+  | no_name(line: Int)
+  | no_timing(line: Int)
+  | bad_timing(line: Int, word: Text)
+  | empty
+
+InputError is Shown {
+  fn text(self) -> LogLine {
+    match self {
+      :not_utf8(line) => "line {line}: the text isn't UTF-8"
+      :no_name(line) => "line {line}: expected a benchmark's name before the timings"
+      :no_timing(line) => "line {line}: expected a timing after the benchmark's name"
+      :bad_timing(line, word) => "line {line}: expected a timing such as 12.5, but found {word}"
+      :empty => "there are no timings"
+    }
+  }
+}
+
+// Three digits cover every float, and keep a short word from standing for a gigantic number.
+fn parse_exponent(text: Str) -> Int? {
+  exponent = try text.to_int()
+  if -999 <= exponent <= 999 { exponent } else { none }
+}
+
+fn parse_reading(word: Str) -> Reading? {
+  lower = word.lower_ascii()
+  (mantissa, suffix) = lower.cut('e')
+  exponent = if suffix is some(text) { try parse_exponent(text) } else { 0 }
+  (whole, after_point) = mantissa.cut('.')
+  fraction = after_point else ""
+  digits = try Nat.parse_decimal(whole + fraction, word.size)
+  Reading { digits, places: fraction.size - exponent }
+}
+
+pub fn Run.parse(contents: [u8]) -> Run {
+  var readings = Map<Text, List<Reading>>(), line = 0
+  for bytes in (contents.strip_prefix("\u{feff}") else contents).split('\n') {
+    line += 1
+    text = bytes.utf8() else fail InputError.not_utf8(line)
+    words = text.words().list()
+    name = words.first() else continue
+    if name.starts_with("#") { continue }
+
+    // Taking a number for a name would lose a timing without a word.
+    if parse_reading(name) is not none { fail InputError.no_name(line) }
+    if words.size == 1 { fail InputError.no_timing(line) }
+
+    edit found = readings.get_or_insert(name, [])
+    for word in words[1..] {
+      found.push(parse_reading(word) else fail InputError.bad_timing(line, word))
+    }
+  }
+
+  if readings.is_empty() { fail InputError.empty }
+  Run { readings }
+}
+
+// Both sides' timings are multiplied by 10 to the power `places`, which makes them all whole. A
+// side is empty if its file didn't have the benchmark.
+pub data Benchmark { name: Text, places: Size, before: List<Timing>, after: List<Timing> }
+
+fn Run.readings_of(self, name: Str) -> List<Reading> {
+  if @readings.get(name) is some(found) { found } else { [] }
+}
+
+fn Reading.scaled(self, places: Int) -> Timing {
+  @digits.mul(Nat.from_u64(10).pow(places - @places))
+}
+
+// Returns every benchmark that's in either run, in order of name.
+pub fn pair_up(before: Run, after: Run) -> List<Benchmark> {
+  var names = (before.readings.keys() + after.readings.keys()).sorted()
+  names.dedup()
+  names.map(name => {
+    old_readings = before.readings_of(name)
+    new_readings = after.readings_of(name)
+    var places = 0
+    for reading in old_readings + new_readings { places = max(places, reading.places) }
+    Benchmark {
+      name,
+      places,
+      before: old_readings.map(reading => reading.scaled(places)),
+      after: new_readings.map(reading => reading.scaled(places)),
+    }
+  })
+}

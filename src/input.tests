@@ -1,0 +1,43 @@
+import ./helpers { timings }
+
+fn paired(before: Str, after: Str) -> List<Benchmark> {
+  pair_up(Run.parse(before), Run.parse(after))
+}
+
+fn benchmark(name: Str, places: Size, before: [Int], after: [Int]) -> Benchmark {
+  Benchmark { name, places, before: timings(before), after: timings(after) }
+}
+
+test "a benchmark's lines are joined in order, and no benchmark is dropped" {
+  expect paired("\u{feff}# a comment\r\nz 3\t1\r\n\r\n a 7\nz 2", "z 4\nm 5\n")
+    == [benchmark("a", 0, [7], []), benchmark("m", 0, [], [5]), benchmark("z", 0, [3, 1, 2], [4])]
+}
+
+test "one number ties with itself however it's written" {
+  expect paired("a 1.5 1.50 15e-1", "a .15E+1 001.5 2.")
+    == [benchmark("a", 2, [150, 150, 150], [150, 150, 200])]
+  expect paired("a 1e3", "a 2e2") == [benchmark("a", 0, [1000], [200])]
+}
+
+test "no digit is rounded away" {
+  found = paired("a 0.00012345678901234567891", "a 99999999999999999999")[0]
+  expect "{found.before[0]}" == "12345678901234567891"
+  expect "{found.after[0]}" == "9".repeat(20) + "0".repeat(23)
+}
+
+test "a word that isn't a timing is refused" {
+  word = each("-1", "+1", "1ms", "NaN", "inf", ".", "1.2.3", "1,5", "1e", "e5", "1e1000", "#")
+  expect Run.parse("a 1\nb 2 {word}") fails InputError.bad_timing(2, word)
+}
+
+expect Run.parse("12 13 14") fails InputError.no_name(1)
+expect Run.parse("a 1\n\nb") fails InputError.no_timing(3)
+expect Run.parse([0x61, 0xff, 0x20, 0x31]) fails InputError.not_utf8(1)
+expect Run.parse("# nothing\n") fails InputError.empty
+
+test "damaged input is read or refused, and never panics" (position: u8, byte: u8) {
+  var contents = copy "# c\na 1.5e-3 20\nb .5E+2\n".bytes
+  contents[Int(position) % contents.size] = byte
+  run = Run.parse(contents) catch _ { return }
+  expect pair_up(run, run).all(found => found.before == found.after and found.before.size > 0)
+}
