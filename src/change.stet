@@ -48,7 +48,7 @@ fn has_grown(from: Timing, to: Timing, shift: MinShift) -> Bool {
     and times(to, hundred_percent).compare(times(from, u64(shift.units) + hundred_percent)) >= 0
 }
 
-fn mostly_grew(from: [Timing], to: [Timing], shift: MinShift) -> Bool {
+pub fn mostly_grew(from: [Timing], to: [Timing], shift: MinShift) -> Bool {
   claim result == passes_size(from, to, shift)
 
   grown = to.sum(timing => from.count(other => has_grown(other, timing, shift)))

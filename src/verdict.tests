@@ -1,0 +1,48 @@
+import ./change { Alpha }
+import ./helpers { Ticks, numbers, timings }
+
+fn verdict(before: [Int], after: [Int], alpha: Alpha = 0.05, min_shift: MinShift = 5) -> Verdict {
+  findings = Findings.of(timings(before), timings(after), min_shift)
+  decide(timings(before), timings(after), findings, Thresholds { alpha, min_shift })
+}
+
+expect verdict([100, 101, 102, 103], [110, 111, 112, 113]) == :slower
+expect verdict([110, 111, 112, 113], [100, 101, 102, 103]) == :faster
+expect verdict([100, 101, 102, 103], [103, 100, 102, 101]) == :unchanged
+
+test "a certain change that's below the size threshold is unchanged" {
+  expect verdict([1000, 1001, 1002, 1003], [1010, 1011, 1012, 1013]) == :unchanged
+}
+
+test "three timings a side settle nothing, however clear they look" {
+  expect verdict([100, 100, 100], List.filled(3, each(1, 100, 900))) == :needs_more
+}
+
+test "noise that could hide a change isn't called unchanged" {
+  noisy = [80, 90, 100, 110, 120, 130]
+  expect verdict(noisy, noisy) == :needs_more
+}
+
+test "a shift just under the size threshold may really be over it" {
+  before = [1000, 1005, 1010, 1015, 1020]
+  expect verdict(before, before.map(timing => timing + 48)) == :needs_more
+}
+
+test "a typical shift of exactly the size threshold is never unchanged" {
+  expect verdict(List.filled(12, 100) + List.filled(8, 110), List.filled(20, 105)) == :needs_more
+}
+
+test "swapping the sides mirrors the verdict, with the real counts" (
+  old_ticks: Ticks,
+  new_ticks: Ticks,
+  is_offset: Bool,
+) {
+  offset = if is_offset { 40 } else { 0 }
+  before = numbers(old_ticks).map(tick => tick + offset)
+  after = numbers(new_ticks).map(tick => tick + offset)
+  expect verdict(after, before, alpha: 0.3) == match verdict(before, after, alpha: 0.3) {
+    :slower => Verdict.faster
+    :faster => :slower
+    other => other
+  }
+}
