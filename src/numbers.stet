@@ -1,0 +1,54 @@
+// Writes exact numbers briefly.
+import big { Nat }
+import ./evidence { Evidence, Timing }
+
+fn power_of_ten(exponent: Int) -> Nat { Nat.from_u64(10).pow(exponent) }
+
+fn divide(dividend: Nat, divisor: Nat, rounding: Round) -> Nat {
+  quotient = dividend.to_integer().div_rounded(divisor.to_integer(), rounding)
+    else panic("the divisor isn't zero")
+  quotient.magnitude
+}
+
+// Writes `digits` divided by 10 to the power `places`.
+pub fn fixed(digits: Nat, places: Size) -> Text {
+  if places == 0 { return digits.decimal() }
+  text = digits.decimal().pad_start(places + 1, '0')
+  "{text[..text.size - places]}.{text[text.size - places..]}"
+}
+
+fn trimmed(digits: Nat, places: Size) -> Text {
+  var text = fixed(digits, places)
+  if places == 0 { return text }
+  while text.ends_with("0") { _ = text.pop() }
+  text.trim_suffix(".")
+}
+
+const median_digits = 6
+
+// Long fractions are rounded, but the whole part never is.
+pub fn median(timings: [Timing], places: Size) -> Text {
+  require not timings.is_empty()
+
+  var sorted = copy timings
+  sorted.sort_with((first, second) => first.compare(second) < 0)
+
+  // Half of the two middle timings is exact with one more place.
+  middle = sorted[(sorted.size - 1) / 2].add(sorted[sorted.size / 2]).mul(Nat.from_u64(5))
+  dropped = (middle.decimal().size - median_digits).clamp(0, places + 1)
+  trimmed(divide(middle, power_of_ten(dropped), :half_even), places + 1 - dropped)
+}
+
+// Gives three digits, rounded up so that the evidence never looks stronger than it is. This uses no
+// floats, since a p-value can be smaller than any of them.
+pub fn p_value(evidence: Evidence) -> Text {
+  // The p-value is `digits` divided by 10 to the power `places`.
+  var places = evidence.all.decimal().size - evidence.extreme.decimal().size + 2
+  var digits = divide(evidence.extreme.mul(power_of_ten(places)), evidence.all, :down)
+  if digits.decimal().size < 3 { places += 1 }
+  digits = divide(evidence.extreme.mul(power_of_ten(places)), evidence.all, :up)
+
+  if places <= 6 { return trimmed(digits, places) }
+  point = digits.decimal().size - 1
+  "{trimmed(digits, point)}e-{places - point}"
+}
