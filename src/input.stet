@@ -21,7 +21,7 @@ InputError is Shown {
       :not_utf8(line) => "line {line}: the text isn't UTF-8"
       :no_name(line) => "line {line}: expected a benchmark's name before the timings"
       :no_timing(line) => "line {line}: expected a timing after the benchmark's name"
-      :bad_timing(line, word) => "line {line}: expected a timing such as 12.5, but found {word}"
+      :bad_timing(line, word) => "line {line}: expected a timing such as 12.5, but found: {word}"
       :empty => "there are no timings"
     }
   }

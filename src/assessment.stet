@@ -1,0 +1,56 @@
+// Everything that's concluded about each benchmark, and what that means for the build.
+import ./change { Thresholds, passes_evidence, passes_size }
+import ./evidence { Evidence }
+import ./input { Benchmark }
+import ./shift { Shift, typical_shift }
+import ./verdict { Findings, Verdict, decide }
+
+pub data Comparison { verdict: Verdict, evidence: Evidence, shift: Shift }
+
+// There's no comparison if only one of the files has the benchmark.
+pub data Assessment { benchmark: Benchmark, comparison: Comparison? }
+
+pub fn assess(benchmark: Benchmark, thresholds: Thresholds) -> Assessment {
+  claim if succeeds and result.comparison is some(comparison) {
+    (comparison.verdict == :slower)
+      == (passes_evidence(comparison.evidence, thresholds.alpha)
+        and passes_size(benchmark.before, benchmark.after, thresholds.min_shift))
+  }
+
+  claim if succeeds {
+    (result.comparison is none) == (benchmark.before.is_empty() or benchmark.after.is_empty())
+  }
+
+  before = benchmark.before
+  after = benchmark.after
+  if before.is_empty() or after.is_empty() { return Assessment { benchmark, comparison: none } }
+
+  findings = Findings.of(before, after, thresholds.min_shift)
+  comparison = Comparison {
+    verdict: decide(before, after, findings, thresholds),
+    evidence: findings.direct,
+    shift: typical_shift(before, after),
+  }
+
+  Assessment { benchmark, comparison }
+}
+
+pub fn Assessment.is_slower(self) -> Bool { @comparison?.verdict == :slower }
+
+pub fn Assessment.is_settled(self) -> Bool {
+  comparison = @comparison else return false
+  comparison.verdict is :slower | :faster | :unchanged
+}
+
+pub fn exit_code(assessments: [Assessment]) -> u8 {
+  // **A slowdown always fails the build,** and only clear good news passes it.
+  claim (result == 1) == any one in assessments { one.comparison?.verdict == :slower }
+  claim if result == 0 {
+    every one in assessments {
+      one.comparison is some(found) and found.verdict is :faster | :unchanged
+    }
+  }
+
+  if assessments.any(one => one.is_slower()) { return 1 }
+  if assessments.all(one => one.is_settled()) { 0 } else { 3 }
+}

@@ -1,0 +1,72 @@
+// These tests run the real main, and the real Go, on a simulated machine.
+import server/scenarios { CommandResult, run_command }
+import ./arrangements { Arrangements }
+
+fn with_files(before: Str, after: Str, scene: fn()) {
+  scenarios.run(main, autostart: false, files: [("before", before), ("after", after)], scene)
+}
+
+const steady = "a 100 101 102 103\n"
+const slowed = "a 110 111 112 113\n"
+
+const example_before: [u8] = embed "../examples/before.txt"
+const example_after: [u8] = embed "../examples/after.txt"
+const example_report: [u8] = embed "../examples/report.txt"
+
+fn text(bytes: [u8]) -> Str { bytes.utf8() else panic("the examples are text") }
+
+test "the example's whole report" with scenarios {
+  with_files(text(example_before), text(example_after), () => {
+    expect run_command("before after")
+      == CommandResult { exit_code: 1, stdout: text(example_report) }
+  })
+}
+
+test "a slowdown fails the build only if it passes both thresholds" with scenarios {
+  with_files(steady, slowed, () => {
+    expect run_command("before after").exit_code == 1
+    expect run_command("before after --min-shift 20").exit_code == 0
+    expect run_command("before after --alpha 0.01").exit_code == 3
+    expect run_command("after before").exit_code == 0
+    expect run_command("before before").exit_code == 0
+  })
+}
+
+test "a benchmark in only one file is unsettled, and doesn't hide a slowdown" with scenarios {
+  with_files(steady + "gone 5\n", slowed, () => {
+    forward = run_command("before after")
+    expect forward.exit_code == 1 and forward.stdout.contains("only before")
+    backward = run_command("after before")
+    expect backward.exit_code == 3 and backward.stdout.contains("only after")
+  })
+}
+
+test "a name can't send control characters to the terminal" with scenarios {
+  with_files("a\u{1b}[2J 1 2\n", "a\u{1b}[2J 1 2\n", () => {
+    printed = run_command("before after").stdout
+    expect printed.contains("[2J") and not printed.contains("\u{1b}")
+  })
+}
+
+fn refusal(message: Str) -> CommandResult {
+  CommandResult { exit_code: 2, stderr: "benchverdict: {message}\n" }
+}
+
+test "bad input gives no verdicts" with scenarios {
+  with_files(steady, "a 1\na 2ms\n", () => {
+    expect run_command("before after")
+      == refusal("after: line 2: expected a timing such as 12.5, but found: 2ms")
+    expect run_command("before nothing") == refusal(`"nothing": no such file or folder`)
+    expect run_command("before before --alpha 1")
+      == refusal("--alpha: must be above 0 and below 1 (see --help)")
+    expect run_command("before before --min-shift -1")
+      == refusal("--min-shift: can't be negative (see --help)")
+  })
+}
+
+test "wrong counts give no verdicts" with scenarios {
+  Arrangements.count.answer_next(:ok([]))
+  with_files(steady, slowed, () => {
+    expect run_command("before after") == refusal(`"a": the arrangement counts don't add up`)
+  })
+}
