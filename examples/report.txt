@@ -2,9 +2,9 @@ benchmark   runs  before  after          shift        p  verdict
 decode     10+10   411.5  448.5   8.98% slower  1.09e-5  SLOWER
 encode     10+10      96     97   1.04% slower  0.00614  unchanged
 index      10+10   237.5  246.5   3.47% slower    0.226  needs more
-lookup     10+10       2      2           none        1  unchanged
+lookup     10+10       2      2           none        1  coarse clock
 render     10+10    55.1     48  14.76% faster  1.09e-5  faster
 sort       10+10     180  179.5   0.55% faster    0.865  unchanged
 startup      3+3    31.2   35.2  12.90% slower      0.1  needs more
 
-7 benchmarks: 1 slower, 2 unsettled
+7 benchmarks: 1 slower, 3 unsettled

@@ -4,16 +4,23 @@ import ./change {
   MinShift, Thresholds, hundred_percent, is_significant, passes_evidence, passes_size, times,
 }
 import ./evidence { Evidence, Timing }
+import ./resolution { Resolution }
 
 pub table Verdict | label: Str {
   slower          | "SLOWER"
   faster          | "faster"
   unchanged       | "unchanged"
   needs_more      | "needs more"
+  too_coarse      | "coarse clock"
 }
 
-// The three exact tests behind a verdict.
-pub data Findings { direct: Evidence, against_slowdown: Evidence, against_speedup: Evidence }
+// The three exact tests behind a verdict, and what the timings show of their clock.
+pub data Findings {
+  direct: Evidence,
+  against_slowdown: Evidence,
+  against_speedup: Evidence,
+  resolution: Resolution,
+}
 
 // Tests `to` against what `from` would be after growing by the size threshold. A significant
 // negative lead says that `to` falls short of that.
@@ -27,6 +34,7 @@ pub fn Findings.of(before: [Timing], after: [Timing], shift: MinShift) -> Findin
     direct: Evidence.of(before, after),
     against_slowdown: weigh_against_growth(before, after, shift),
     against_speedup: weigh_against_growth(after, before, shift),
+    resolution: Resolution.of(before, after, shift),
   }
 }
 
@@ -52,7 +60,8 @@ pub fn decide(
   }
 
   claim if result == :unchanged {
-    not passes_size(before, after, thresholds.min_shift)
+    findings.resolution == :fine
+      and not passes_size(before, after, thresholds.min_shift)
       and not passes_size(after, before, thresholds.min_shift)
   }
 
@@ -62,12 +71,16 @@ pub fn decide(
     none => {}
   }
 
+  // Zero grown by any share is still zero, so no number of repetitions would rule out a change.
+  if findings.resolution == :reads_zero { return :too_coarse }
+
   // Pairs that grew by exactly the size threshold are only ties in the tests against a change.
   is_large = change.mostly_grew(before, after, thresholds.min_shift)
     or change.mostly_grew(after, before, thresholds.min_shift)
   is_bounded = rules_out_growth(findings.against_slowdown, thresholds)
     and rules_out_growth(findings.against_speedup, thresholds)
-  if is_bounded and not is_large { :unchanged } else { :needs_more }
+  if is_large or not is_bounded { return :needs_more }
+  if findings.resolution == :coarse { :too_coarse } else { :unchanged }
 }
 
 pub spec fn Verdict.mirrored(self) -> Verdict {
@@ -86,6 +99,7 @@ pub proof fn swapping_mirrors_the_verdict(
   require swapped.direct.is_mirror_of(findings.direct)
   require swapped.against_slowdown == findings.against_speedup
   require swapped.against_speedup == findings.against_slowdown
+  require swapped.resolution == findings.resolution
 
   claim if decide(before, after, findings, thresholds) returns verdict {
     if decide(after, before, swapped, thresholds) returns other { other == verdict.mirrored() }

@@ -32,6 +32,18 @@ test "a typical shift of exactly the size threshold is never unchanged" {
   expect verdict(List.filled(12, 100) + List.filled(8, 110), List.filled(20, 105)) == :needs_more
 }
 
+test "a slowdown of less than a tick isn't called unchanged" {
+  // The mean goes from 1.1 to 1.3 ticks, but most pairs of timings tie.
+  before = List.filled(45, 1) + List.filled(5, 2)
+  after = List.filled(35, 1) + List.filled(15, 2)
+  expect verdict(before, after) == :too_coarse
+  expect verdict(List.filled(10, 0), List.filled(10, 0)) == :too_coarse
+}
+
+test "a coarse clock can still show a slowdown of a whole tick" {
+  expect verdict([1, 1, 2, 1, 1, 1], [2, 2, 3, 2, 2, 2]) == :slower
+}
+
 test "swapping the sides mirrors the verdict, with the real counts" (
   old_ticks: Ticks,
   new_ticks: Ticks,

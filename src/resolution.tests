@@ -1,0 +1,19 @@
+import ./helpers { timings }
+
+fn resolution(before: [Int], after: [Int]) -> Resolution {
+  Resolution.of(timings(before), timings(after), 5)
+}
+
+expect resolution([19, 19, 20], [19, 20, 19]) == :coarse
+expect resolution([20, 20, 21], [20, 21, 20]) == :fine
+expect resolution([0, 0, 0], [0, 1, 0]) == :reads_zero
+
+test "outliers that are close together don't hide a coarse clock" {
+  expect resolution([2, 2, 3, 500], [2, 3, 2, 501]) == :coarse
+}
+
+test "wide gaps with no ties are only noise" { expect resolution([10, 30], [20, 40]) == :fine }
+
+test "identical timings, such as instruction counts, are taken at their word" {
+  expect resolution([7, 7], [7, 7]) == :fine
+}
