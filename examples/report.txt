@@ -7,4 +7,8 @@ render     10+10    55.1     48  14.76% faster  1.09e-5  faster
 sort       10+10     180  179.5   0.55% faster    0.865  unchanged
 startup      3+3    31.2   35.2  12.90% slower      0.1  needs more
 
+index: a change can't be shown or ruled out. Try 20 repetitions on each side.
+lookup: the clock is too coarse to rule out a change. Time more work in each repetition.
+startup: a change can't be shown or ruled out. Try 6 repetitions on each side.
+
 7 benchmarks: 1 slower, 3 unsettled

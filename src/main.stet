@@ -44,7 +44,7 @@ fn run(options: Options) -> u8 {
     }
   })
 
-  io.write_stdout(report.render(assessments)) catch e {
+  io.write_stdout(report.render(assessments, options.alpha)) catch e {
     fail Failure { message: "the report is incomplete: {e}" }
   }
 

@@ -41,6 +41,13 @@ test "a benchmark in only one file is unsettled, and doesn't hide a slowdown" wi
   })
 }
 
+test "more repetitions are asked of the side that's short" with scenarios {
+  with_files("a 100\n", slowed, () => {
+    expect run_command("before after").stdout.contains("Try 4 repetitions before the change.")
+    expect run_command("after before").stdout.contains("Try 4 repetitions after the change.")
+  })
+}
+
 test "a name can't send control characters to the terminal" with scenarios {
   with_files("a\u{1b}[2J 1 2\n", "a\u{1b}[2J 1 2\n", () => {
     printed = run_command("before after").stdout

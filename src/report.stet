@@ -1,8 +1,11 @@
-// The text that the command prints: a table of verdicts and a summary.
+// The text that the command prints: a table of verdicts, what to do about them, and a summary.
+import printf
 import unicode
 import ./assessment { Assessment }
+import ./change { Alpha }
 import ./evidence { Timing }
 import ./numbers
+import ./repetitions
 import ./shift { Growth, Shift }
 
 fn describe_growth(growth: Growth) -> Text {
@@ -44,15 +47,47 @@ fn row(assessment: Assessment) -> List<Text> {
   ]
 }
 
+fn ask_for_repetitions(before_size: Size, after_size: Size, alpha: Alpha) -> Text {
+  wanted = repetitions.suggested(before_size, after_size, alpha)
+  side = if before_size >= wanted {
+    "after the change"
+  } else if after_size >= wanted {
+    "before the change"
+  } else {
+    "on each side"
+  }
+
+  "a change can't be shown or ruled out. Try {wanted} repetitions {side}."
+}
+
+fn advice(assessment: Assessment, alpha: Alpha) -> Text? {
+  benchmark = assessment.benchmark
+  comparison = assessment.comparison else return "it needs timings in both files."
+  match comparison.verdict {
+    :slower | :faster | :unchanged => none
+    :needs_more => ask_for_repetitions(benchmark.before.size, benchmark.after.size, alpha)
+    :too_coarse =>
+      "the clock is too coarse to rule out a change. Time more work in each repetition."
+  }
+}
+
 fn summary(assessments: [Assessment]) -> Text {
   slower = assessments.count(one => one.is_slower())
   unsettled = assessments.count(one => not one.is_settled())
   "{assessments.size.with_noun("benchmark", "benchmarks")}: {slower} slower, {unsettled} unsettled\n"
 }
 
-pub fn render(assessments: [Assessment]) -> Text {
+pub fn render(assessments: [Assessment], alpha: Alpha) -> Text {
   var rows: List<List<Text>> = [["benchmark", "runs", "before", "after", "shift", "p", "verdict"]]
   for assessment in assessments { rows.push(row(assessment)) }
   verdicts = unicode.format_table(rows, [:left, :right, :right, :right, :right, :right])
-  "{verdicts}\n{summary(assessments)}"
+
+  var notes = ""
+  for assessment in assessments {
+    name = printf.replace_control_chars(assessment.benchmark.name)
+    if advice(assessment, alpha) is some(text) { notes.add("{name}: {text}\n") }
+  }
+
+  if not notes.is_empty() { notes.add("\n") }
+  "{verdicts}\n{notes}{summary(assessments)}"
 }

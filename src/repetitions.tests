@@ -1,0 +1,16 @@
+import ./helpers { timings }
+
+expect fewest_useful(0.1) == 3 and fewest_useful(0.05) == 4 and fewest_useful(0.01) == 5
+expect suggested(1, 50, 0.05) == 4
+expect suggested(10, 12, 0.05) == 20
+
+fn passes_when_apart(size: Size, alpha: Alpha) -> Bool {
+  before = timings(List.filled_by(size, at => at))
+  after = timings(List.filled_by(size, at => size + at))
+  is_significant(Evidence.of(before, after), alpha)
+}
+
+test "the fewest useful repetitions can pass, and one fewer can't" (alpha: Alpha) {
+  fewest = fewest_useful(alpha)
+  expect passes_when_apart(fewest, alpha) and not passes_when_apart(fewest - 1, alpha)
+}
