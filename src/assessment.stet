@@ -1,11 +1,22 @@
 // Everything that's concluded about each benchmark, and what that means for the build.
 import ./change { Thresholds, passes_evidence, passes_size }
+import ./drift { Drift }
 import ./evidence { Evidence }
 import ./input { Benchmark }
 import ./shift { Shift, typical_shift }
 import ./verdict { Findings, Verdict, decide }
 
-pub data Comparison { verdict: Verdict, evidence: Evidence, shift: Shift }
+pub data Comparison {
+  verdict: Verdict,
+  evidence: Evidence,
+  shift: Shift,
+  drift_before: Drift,
+  drift_after: Drift,
+}
+
+pub fn Comparison.has_drift(self) -> Bool {
+  @drift_before is :found(_) or @drift_after is :found(_)
+}
 
 // There's no comparison if only one of the files has the benchmark.
 pub data Assessment { benchmark: Benchmark, comparison: Comparison? }
@@ -30,6 +41,8 @@ pub fn assess(benchmark: Benchmark, thresholds: Thresholds) -> Assessment {
     verdict: decide(before, after, findings, thresholds),
     evidence: findings.direct,
     shift: typical_shift(before, after),
+    drift_before: Drift.of(before, thresholds),
+    drift_after: Drift.of(after, thresholds),
   }
 
   Assessment { benchmark, comparison }
@@ -39,15 +52,18 @@ pub fn Assessment.is_slower(self) -> Bool { @comparison?.verdict == :slower }
 
 pub fn Assessment.is_settled(self) -> Bool {
   comparison = @comparison else return false
-  comparison.verdict is :slower | :faster | :unchanged
+  comparison.verdict is :slower | :faster | :unchanged and not comparison.has_drift()
 }
 
 pub fn exit_code(assessments: [Assessment]) -> u8 {
-  // **A slowdown always fails the build,** and only clear good news passes it.
+  // **A slowdown always fails the build,** and only good news from a steady run passes it.
   claim (result == 1) == any one in assessments { one.comparison?.verdict == :slower }
   claim if result == 0 {
     every one in assessments {
-      one.comparison is some(found) and found.verdict is :faster | :unchanged
+      one.comparison is some(found)
+        and found.verdict is :faster | :unchanged
+        and found.drift_before is not :found(_)
+        and found.drift_after is not :found(_)
     }
   }
 

@@ -41,6 +41,16 @@ test "a benchmark in only one file is unsettled, and doesn't hide a slowdown" wi
   })
 }
 
+test "drift unsettles a verdict, but doesn't hide a slowdown" with scenarios {
+  with_files("a 100 100 100 100 110 110 110 110\n", "a 200 201 202 203\n", () => {
+    forward = run_command("before after")
+    expect forward.exit_code == 1 and forward.stdout.contains("before  SLOWER")
+    expect forward.stdout.contains("a: the run before the change got 10.00% slower as it went.")
+    backward = run_command("after before")
+    expect backward.exit_code == 3 and backward.stdout.contains("after  faster")
+  })
+}
+
 test "more repetitions are asked of the side that's short" with scenarios {
   with_files("a 100\n", slowed, () => {
     expect run_command("before after").stdout.contains("Try 4 repetitions before the change.")

@@ -1,9 +1,11 @@
 // The text that the command prints: a table of verdicts, what to do about them, and a summary.
 import printf
 import unicode
-import ./assessment { Assessment }
+import ./assessment { Assessment, Comparison }
 import ./change { Alpha }
+import ./drift { Drift }
 import ./evidence { Timing }
+import ./input { Benchmark }
 import ./numbers
 import ./repetitions
 import ./shift { Growth, Shift }
@@ -23,6 +25,14 @@ fn describe_shift(shift: Shift) -> Text {
   }
 }
 
+table describe_drift(before: Drift, after: Drift) -> Str {
+  :found(_)  | :found(_)  => "both"
+  :found(_)  | _          => "before"
+  _          | :found(_)  => "after"
+  :not_found | :not_found => "no"
+  _          | _          => "too few"
+}
+
 fn median(timings: [Timing], places: Size) -> Text {
   if timings.is_empty() { "-" } else { numbers.median(timings, places) }
 }
@@ -38,11 +48,12 @@ fn row(assessment: Assessment) -> List<Text> {
 
   comparison = assessment.comparison
     else return measured
-      + ["-", "-", if benchmark.before.is_empty() { "only after" } else { "only before" }]
+      + ["-", "-", "-", if benchmark.before.is_empty() { "only after" } else { "only before" }]
 
   measured + [
     describe_shift(comparison.shift),
     numbers.p_value(comparison.evidence),
+    describe_drift(comparison.drift_before, comparison.drift_after),
     comparison.verdict.label,
   ]
 }
@@ -60,15 +71,29 @@ fn ask_for_repetitions(before_size: Size, after_size: Size, alpha: Alpha) -> Tex
   "a change can't be shown or ruled out. Try {wanted} repetitions {side}."
 }
 
-fn advice(assessment: Assessment, alpha: Alpha) -> Text? {
-  benchmark = assessment.benchmark
-  comparison = assessment.comparison else return "it needs timings in both files."
+fn verdict_advice(benchmark: Benchmark, comparison: Comparison, alpha: Alpha) -> Text? {
   match comparison.verdict {
     :slower | :faster | :unchanged => none
     :needs_more => ask_for_repetitions(benchmark.before.size, benchmark.after.size, alpha)
     :too_coarse =>
       "the clock is too coarse to rule out a change. Time more work in each repetition."
   }
+}
+
+fn drift_advice(drift: Drift, side: Str) -> Text? {
+  :found(shift) = drift else return none
+  "the run {side} the change got {describe_shift(shift)} as it went. Repeat it on a steady machine."
+}
+
+fn advice(assessment: Assessment, alpha: Alpha) -> List<Text> {
+  comparison = assessment.comparison else return ["it needs timings in both files."]
+  possible = [
+    verdict_advice(assessment.benchmark, comparison, alpha),
+    drift_advice(comparison.drift_before, "before"),
+    drift_advice(comparison.drift_after, "after"),
+  ]
+
+  possible.filter_map(text => text)
 }
 
 fn summary(assessments: [Assessment]) -> Text {
@@ -78,14 +103,16 @@ fn summary(assessments: [Assessment]) -> Text {
 }
 
 pub fn render(assessments: [Assessment], alpha: Alpha) -> Text {
-  var rows: List<List<Text>> = [["benchmark", "runs", "before", "after", "shift", "p", "verdict"]]
+  var rows: List<List<Text>> = [
+    ["benchmark", "runs", "before", "after", "shift", "p", "drift", "verdict"],
+  ]
   for assessment in assessments { rows.push(row(assessment)) }
   verdicts = unicode.format_table(rows, [:left, :right, :right, :right, :right, :right])
 
   var notes = ""
   for assessment in assessments {
     name = printf.replace_control_chars(assessment.benchmark.name)
-    if advice(assessment, alpha) is some(text) { notes.add("{name}: {text}\n") }
+    for text in advice(assessment, alpha) { notes.add("{name}: {text}\n") }
   }
 
   if not notes.is_empty() { notes.add("\n") }

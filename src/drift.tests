@@ -1,0 +1,24 @@
+import big { Nat }
+import ./helpers { timings }
+
+fn drift(run: [Int]) -> Drift {
+  Drift.of(timings(run), Thresholds { alpha: 0.05, min_shift: 5 })
+}
+
+test "a run can drift either way" {
+  ten_percent = shift.Growth.by(Nat.from_u64(1000))
+  expect drift([100, 100, 100, 100, 7, 110, 110, 110, 110]) == :found(:slower(ten_percent))
+  expect drift([110, 110, 110, 110, 100, 100, 100, 100]) == :found(:faster(ten_percent))
+}
+
+test "the same timings in a mixed order aren't drift" {
+  expect drift([100, 110, 110, 100, 110, 100, 100, 110]) == :not_found
+}
+
+test "a creep below the size threshold isn't drift" {
+  expect drift([1000, 1001, 1002, 1003, 1004, 1005, 1006, 1007]) == :not_found
+}
+
+test "a run that's too short to check isn't passed as steady" {
+  expect drift([1, 2, 3, 4, 5, 6, 7]) == :too_few
+}
