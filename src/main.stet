@@ -17,6 +17,7 @@ data Options {
   after: cli.File,
   alpha: Alpha = 0.05,      // the evidence threshold: the largest p-value that counts
   min_shift: MinShift = 5,  // the size threshold: the smallest shift that counts
+  counts: Bool,             // also print the exact counts behind each p-value
 }
 
 Options is cli.Cli {
@@ -44,7 +45,7 @@ fn run(options: Options) -> u8 {
     }
   })
 
-  io.write_stdout(report.render(assessments, options.alpha)) catch e {
+  io.write_stdout(report.render(assessments, options.alpha, options.counts)) catch e {
     fail Failure { message: "the report is incomplete: {e}" }
   }
 

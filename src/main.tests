@@ -51,6 +51,13 @@ test "drift unsettles a verdict, but doesn't hide a slowdown" with scenarios {
   })
 }
 
+test "--counts prints every digit of the counts" with scenarios {
+  with_files("a" + " 1".repeat(50), "a" + " 2".repeat(50), () => {
+    expect run_command("before after --counts").stdout
+      .contains("a: 2 of 100891344545564193334812497256 arrangements are at least this extreme.\n")
+  })
+}
+
 test "more repetitions are asked of the side that's short" with scenarios {
   with_files("a 100\n", slowed, () => {
     expect run_command("before after").stdout.contains("Try 4 repetitions before the change.")

@@ -96,13 +96,18 @@ fn advice(assessment: Assessment, alpha: Alpha) -> List<Text> {
   possible.filter_map(text => text)
 }
 
+fn exact_counts(comparison: Comparison) -> Text {
+  evidence = comparison.evidence
+  "{evidence.extreme} of {evidence.all} arrangements are at least this extreme."
+}
+
 fn summary(assessments: [Assessment]) -> Text {
   slower = assessments.count(one => one.is_slower())
   unsettled = assessments.count(one => not one.is_settled())
   "{assessments.size.with_noun("benchmark", "benchmarks")}: {slower} slower, {unsettled} unsettled\n"
 }
 
-pub fn render(assessments: [Assessment], alpha: Alpha) -> Text {
+pub fn render(assessments: [Assessment], alpha: Alpha, shows_counts: Bool) -> Text {
   var rows: List<List<Text>> = [
     ["benchmark", "runs", "before", "after", "shift", "p", "drift", "verdict"],
   ]
@@ -112,6 +117,10 @@ pub fn render(assessments: [Assessment], alpha: Alpha) -> Text {
   var notes = ""
   for assessment in assessments {
     name = printf.replace_control_chars(assessment.benchmark.name)
+    if shows_counts and assessment.comparison is some(comparison) {
+      notes.add("{name}: {exact_counts(comparison)}\n")
+    }
+
     for text in advice(assessment, alpha) { notes.add("{name}: {text}\n") }
   }
 
