@@ -25,9 +25,7 @@ type adder struct {
 // add returns target with factor times source added to it, starting at the slot firstSlot.
 func (a *adder) add(target row, firstSlot int, source row, factor *big.Int) row {
 	at := firstSlot * a.slotWords
-	if missing := at + len(source) - len(target); missing > 0 {
-		target = append(target, make(row, missing)...)
-	}
+	target = target[:max(len(target), at+len(source))]
 
 	isOne := factor.BitLen() == 1
 	var addend, existing big.Int
@@ -83,6 +81,13 @@ func Count(ctx context.Context, ranks []Int, chosen Int) []Tally {
 	rows := make([]row, chosen+1)
 	rows[0] = make(row, adder.slotWords)
 	rows[0][0] = 1
+
+	// Each row gets all the room that it will need, since moving rows as they grow costs more than
+	// the counting. Its highest total leaves out every sample that the other side can take.
+	for size, highest := 1, 0; size <= chosen; size++ {
+		highest += ranks[len(ranks)-chosen+size-1]
+		rows[size] = make(row, 0, ((highest-lowest[size])/step+1)*adder.slotWords)
+	}
 
 	for start, end := 0, 0; start < len(ranks); start = end {
 		if ctx.Err() != nil {
