@@ -19,6 +19,10 @@ test "a creep below the size threshold isn't drift" {
   expect drift([1000, 1001, 1002, 1003, 1004, 1005, 1006, 1007]) == :not_found
 }
 
+test "a long run is checked by its ends" {
+  expect drift(List.filled_by(1000, at => 1000 + at)) is :found(:slower(_))
+}
+
 test "a run that's too short to check isn't passed as steady" {
   expect drift([1, 2, 3, 4, 5, 6, 7]) == :too_few
 }
