@@ -6,7 +6,7 @@ import io
 import ./assessment { assess, exit_code }
 import ./change { Alpha, MinShift, Thresholds }
 import ./distribution
-import ./input { Run }
+import ./input { Benchmark, Run }
 import ./report
 
 // Decides which benchmarks really slowed down. Each line of BEFORE and AFTER is a benchmark's name
@@ -31,10 +31,21 @@ fn read_run(file: cli.File) -> Run {
   Run.parse(contents) catch e { fail Failure { message: "{file}: {e}" } }
 }
 
+// Beyond 200 timings on each side, counting takes minutes and gigabytes, and grows very fast.
+const many_pairs = 200 * 200
+
+fn warn_if_large(benchmark: Benchmark) {
+  if benchmark.before.size * benchmark.after.size <= many_pairs { return }
+  Log.line(
+    "benchverdict: {benchmark.name}: counting this many timings exactly may need much time and memory"
+  )
+}
+
 fn run(options: Options) -> u8 {
   thresholds = Thresholds { alpha: options.alpha, min_shift: options.min_shift }
   benchmarks = input.pair_up(read_run(options.before), read_run(options.after))
   assessments = benchmarks.map(benchmark => {
+    warn_if_large(benchmark)
     assess(benchmark, thresholds) catch e {
       fail Failure {
         message: match e {

@@ -72,6 +72,13 @@ test "a name can't send control characters to the terminal" with scenarios {
   })
 }
 
+test "a very large benchmark gets a warning, and still its verdict" with scenarios {
+  with_files("a" + " 1".repeat(4), "a" + " 2".repeat(10_001), () => {
+    result = run_command("before after")
+    expect result.exit_code == 1 and result.stderr.contains("may need much time and memory")
+  })
+}
+
 fn refusal(message: Str) -> CommandResult {
   CommandResult { exit_code: 2, stderr: "benchverdict: {message}\n" }
 }
