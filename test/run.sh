@@ -1,0 +1,33 @@
+#!/bin/sh
+# Runs the built program, $PROGRAM, with its Go half, on large benchmarks.
+set -eu
+
+# Runs the program, saves what it prints in the file out, and checks its exit code.
+expect_exit() {
+  expected_code=$1
+  shift
+  code=0
+  "$PROGRAM" "$@" > out || code=$?
+  [ "$code" = "$expected_code" ] || { echo "$*: exit code $code, not $expected_code"; exit 1; }
+}
+
+expect_text() {
+  grep -qF -- "$1" out || { echo "expected '$1', but got: $(cat out)"; exit 1; }
+}
+
+# Prints COUNT timings from BASE up, which wobble among 37 values.
+timings() {
+  awk -v count="$1" -v base="$2" 'BEGIN { for (i = 0; i < count; i++) print "a", base + i * 11 % 37 }'
+}
+
+timings 140 2000 > before
+timings 140 2200 > after
+expect_exit 1 --counts before after
+expect_text SLOWER
+expect_text '2 of 92549072262470879878244758693221706389840827423788740485341931505471061141310470440 arrangements'
+
+# A long baseline and a short run.
+timings 2000 2000 > baseline
+timings 10 2000 > short
+expect_exit 0 baseline short
+expect_text unchanged
