@@ -1,5 +1,6 @@
 // Everything that's concluded about each benchmark, and what that means for the build.
 import ./change { Thresholds, passes_evidence, passes_size }
+import ./distribution { ways }
 import ./drift { Drift }
 import ./evidence { Evidence }
 import ./input { Benchmark }
@@ -26,6 +27,12 @@ pub fn assess(benchmark: Benchmark, thresholds: Thresholds) -> Assessment {
     (comparison.verdict == :slower)
       == (passes_evidence(comparison.evidence, thresholds.alpha)
         and passes_size(benchmark.before, benchmark.after, thresholds.min_shift))
+  }
+
+  // The evidence that's reported comes from counts that were checked for these very samples.
+  spec sizes = (benchmark.before.size, benchmark.after.size)
+  claim if succeeds and result.comparison is some(comparison) {
+    comparison.evidence.all.value() == ways(sizes.0 + sizes.1, min(sizes.0, sizes.1))
   }
 
   claim if succeeds {
