@@ -4,9 +4,11 @@
 - **Is the evidence threshold for each benchmark, or for the whole suite?** It's for each one, so a
   verdict never depends on which other benchmarks ran. A large suite should lower it.
 - **Should drift overrule a verdict?** It doesn't, because a little drift would then hide a large
-  slowdown. It's reported beside the verdict.
+  slowdown. It's reported beside the verdict, and makes the benchmark unsettled.
 - **What is a 5% speedup?** The mirror of a 5% slowdown: the old time is 5% more than the new one.
   Measuring both against the old time would break rule 3.
+- **Should a huge benchmark be refused?** It's warned about and then counted, since the spec gives no
+  limit and asks for exact counts. Several hundred timings a side can use all of a machine's memory.
 
 ## Rules that must always hold
 1. The arrangement counts add up to the exact number of ways to divide the samples, ties or not.
@@ -17,3 +19,20 @@
    evidence threshold says.
 5. Too little data is never passed off as "unchanged".
 6. A slowdown always fails the build, and no timing or benchmark is silently left out.
+
+## Other rules
+- Benchmarks are listed in the byte order of their names.
+- Timings are read exactly, so `1.5` ties with `15e-1`. They may be zero, but have no sign, and an
+  exponent is from -999 to 999. A name can't be a number, and a file with no timings is an error.
+- Alpha has up to 9 decimal places, and the size threshold up to 2. With a size threshold of 0,
+  nothing is ever "unchanged".
+- Of two middle ratios, the shift is the one nearer to no change, or none if they lie on either side
+  of it. From zero to any other time is "infinitely" slower.
+- A shift is shown rounded down, and a p-value rounded up to three digits. Verdicts use exact values.
+- The clock is coarse if most timings are zero, or if some tie and the smallest gap between different
+  ones is more than the size threshold of the middle timing. Timings that are all the same, and not
+  zero, are taken at their word. A coarse clock can still show a slowdown or a speedup.
+- The drift check compares a run's first half with its last, using at most 50 timings from each end.
+  A run that's too short to check is shown as "too few", and doesn't make the benchmark unsettled.
+- The suggested number of repetitions is twice the smaller side, and at least the fewest that could
+  pass the evidence threshold.
