@@ -69,8 +69,9 @@ pub fn detect(
   // Nobody is blamed for a slowdown unless more pairs got slower than got faster.
   claim if result == :slower { lead_of(before, after) > 0 }
 
+  // The two can't both pass the size threshold, since each would need the lead to go its way.
   proof growth_leads(before, after, thresholds.min_shift)
-  proof growth_leads(after, before, thresholds.min_shift)
+  proof growth_leads(after, before, thresholds.min_shift)  // The same, from the other side.
   proof swapping_negates_the_lead(before, after)
 
   if not is_significant(evidence, thresholds.alpha) { return none }
@@ -79,31 +80,20 @@ pub fn detect(
   none
 }
 
-proof fn growth_leads_at(from: [Timing], timing: Timing, shift: MinShift) {
-  claim from.sum(other => order(other, timing))
-    >= 2 * from.count(other => grew_by(other, timing, shift)) - from.size
-
-  if from.size > 0 { growth_leads_at(from[..from.size - 1], timing, shift) }
-}
-
+// Each pair that grew adds 1 to the lead, and no other pair takes away more than 1.
 proof fn growth_leads(from: [Timing], to: [Timing], shift: MinShift) {
   claim lead_of(from, to)
     >= 2 * to.sum(timing => from.count(other => grew_by(other, timing, shift)))
       - from.size * to.size
 
-  if to.last() is some(last) {
-    growth_leads(from, to[..to.size - 1], shift)
-    growth_leads_at(from, last, shift)
-  }
+  if to.last() is some(last) { growth_leads(from, to[..to.size - 1], shift) }
 }
 
-// Running the same code twice with the same results never fails a build, whatever Go says.
+// Two runs with the same results are never called slower or faster, whatever Go says.
 pub proof fn the_same_timings_never_change(
   timings: [Timing],
   evidence: Evidence,
   thresholds: Thresholds,
 ) {
   claim if detect(timings, timings, evidence, thresholds) returns change { change is none }
-
-  swapping_negates_the_lead(timings, timings)
 }

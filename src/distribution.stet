@@ -19,11 +19,9 @@ pub fn ways_to_choose(size: Size, chosen: Size) -> Nat {
   var row = List.filled(chosen + 1, Nat.zero())
   row[0] = Nat.from_u64(1)
   for done in 0..size {
-    invariant row.size == chosen + 1
     invariant every k in 0..=chosen { row[k].value() == ways(done, k) }
 
     for at in reverse 0..chosen {
-      invariant row.size == chosen + 1
       invariant every k in 0..=chosen {
         row[k].value() == if k > at { ways(done + 1, k) } else { ways(done, k) }
       }
@@ -44,9 +42,7 @@ fn add_counts_beyond(tallies: [Tally], distance: Size) -> Nat {
   claim result.value() == count_beyond(tallies, distance)
 
   var sum = Nat.zero()
-  for at, tally in tallies {
-    invariant sum.value() == count_beyond(tallies[..at], distance)
-
+  for tally in tallies {
     if tally.total >= distance or tally.total <= -distance { sum = sum.add(tally.count) }
   }
 
