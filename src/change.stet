@@ -1,6 +1,6 @@
 // Decides whether timings changed, by the user's two thresholds.
 import big { Nat }
-import ./evidence { Evidence, Timing, lead_of, order, swapping_negates_the_lead }
+import ./evidence { Evidence, Timing, lead_of, swapping_negates_the_lead }
 
 pub type Probability = Decimal(9)
 pub type Alpha = Probability where 0 < it < 1, "must be above 0 and below 1"
