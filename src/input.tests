@@ -25,6 +25,15 @@ test "no digit is rounded away" {
   expect "{found.after[0]}" == "9".repeat(20) + "0".repeat(23)
 }
 
+test "an exponent is from -999 to 999" {
+  found = paired("a 1e-999", "a 1e999")[0]
+  expect found.places == 999 and "{found.before[0]}" == "1"
+  expect "{found.after[0]}" == "1" + "0".repeat(1998)
+
+  word = each("1e1000", "1e-1000")
+  expect Run.parse("a {word}") fails InputError.bad_timing(1, word)
+}
+
 test "a word that isn't a timing is refused" {
   word = each("-1", "+1", "1ms", "NaN", "inf", ".", "1.2.3", "1,5", "1e", "e5", "1e1000", "#")
   expect Run.parse("a 1\nb 2 {word}") fails InputError.bad_timing(2, word)

@@ -51,6 +51,22 @@ test "drift unsettles a verdict, but doesn't hide a slowdown" with scenarios {
   })
 }
 
+test "drift in both runs is reported for each" with scenarios {
+  with_files("a 0 0 0 0 5 5 5 5\n", "a 110 110 110 110 100 100 100 100\n", () => {
+    printed = run_command("before after").stdout
+    expect printed.contains("both   SLOWER")
+    expect printed.contains("a: the run before the change got infinitely slower as it went.")
+    expect printed.contains("a: the run after the change got 10.00% faster as it went.")
+  })
+}
+
+test "a run that's too short to check for drift is shown, and is still settled" with scenarios {
+  with_files(steady + steady, steady, () => {
+    result = run_command(each("before after", "after before"))
+    expect result.exit_code == 0 and result.stdout.contains("too few  unchanged")
+  })
+}
+
 test "--counts prints every digit of the counts" with scenarios {
   with_files("a" + " 1".repeat(50), "a" + " 2".repeat(50), () => {
     expect run_command("before after --counts").stdout
@@ -79,6 +95,12 @@ test "a very large benchmark gets a warning, and still its verdict" with scenari
   })
 }
 
+test "a benchmark of just 40,000 pairs gets no warning" with scenarios {
+  with_files("a" + " 1".repeat(4), "a" + " 2".repeat(10_000), () => {
+    expect run_command("before after").stderr == ""
+  })
+}
+
 fn refusal(message: Str) -> CommandResult {
   CommandResult { exit_code: 2, stderr: "benchverdict: {message}\n" }
 }
@@ -92,6 +114,28 @@ test "bad input gives no verdicts" with scenarios {
       == refusal("--alpha: must be above 0 and below 1 (see --help)")
     expect run_command("before before --min-shift -1")
       == refusal("--min-shift: can't be negative (see --help)")
+  })
+}
+
+test "each fault in a file is named" with scenarios {
+  scenarios.run(main, autostart: false, files: [("good", steady)], () => {
+    scenarios.write_file("number", "12 13")
+    scenarios.write_file("bare", "a 1\nb")
+    scenarios.write_file("empty", "# a 1\n")
+    scenarios.write_file("binary", [0x61, 0xff])
+    expect run_command("number good")
+      == refusal("number: line 1: expected a benchmark's name before the timings")
+    expect run_command("good bare")
+      == refusal("bare: line 2: expected a timing after the benchmark's name")
+    expect run_command("good empty") == refusal("empty: there are no timings")
+    expect run_command("binary good") == refusal("binary: line 1: the text isn't UTF-8")
+  })
+}
+
+test "no counts give no verdicts" with scenarios {
+  Arrangements.count.answer_next(:malformed)
+  with_files(steady, slowed, () => {
+    expect run_command("before after") == refusal(`"a": the arrangements couldn't be counted`)
   })
 }
 

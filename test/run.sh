@@ -31,3 +31,9 @@ timings 2000 2000 > baseline
 timings 10 2000 > short
 expect_exit 0 baseline short
 expect_text unchanged
+
+# A report that's lost is an error, even if its news was good.
+code=0
+"$PROGRAM" short short > /dev/full 2> out || code=$?
+[ "$code" = 2 ] || { echo "a lost report: exit code $code, not 2"; exit 1; }
+expect_text 'the report is incomplete'
