@@ -1,6 +1,6 @@
 // Everything that's concluded about each benchmark, and what that means for the build.
 import ./change { Thresholds, passes_evidence, passes_size }
-import ./distribution { ways }
+import ./divisions { ways }
 import ./drift { Drift }
 import ./evidence { Evidence }
 import ./input { Benchmark }

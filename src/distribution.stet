@@ -2,15 +2,8 @@
 // answer is checked here, and the claims say that no Distribution can skip the check.
 import big { Nat }
 import ./arrangements { Arrangements, Tally }
-
-// The number of ways to choose `chosen` of `size` things, by Pascal's rule.
-pub spec fn ways(size: Int, chosen: Int) -> Int {
-  claim result >= 0
-
-  if chosen < 0 or chosen > size { return 0 }
-  if chosen == 0 { return 1 }
-  ways(size - 1, chosen - 1) + ways(size - 1, chosen)
-}
+import ./divisions { ways }
+import ./fingerprint
 
 // This only adds, so it shares no formula with the Go that it checks.
 pub fn ways_to_choose(size: Size, chosen: Size) -> Nat {
@@ -60,9 +53,13 @@ pub fn Distribution.of(ranks: [Int], chosen: Size) -> Distribution fails Miscoun
   // **Nothing is miscounted.** The counts add up to the number of ways to divide the samples.
   claim if succeeds { result.all.value() == ways(ranks.size, chosen) }
 
+  // They're at the right totals too, as far as a fingerprint can tell.
+  claim if succeeds { fingerprint.is_match(result.tallies, ranks, chosen) }
+
   :ok(tallies) = Arrangements.count(ranks, chosen) else fail NoAnswer {}
   all = ways_to_choose(ranks.size, chosen)
   if add_counts_beyond(tallies, 0).compare(all) != 0 { fail Miscounted {} }
+  if not fingerprint.matches(tallies, ranks, chosen) { fail Miscounted {} }
   Distribution { tallies, all }
 }
 

@@ -22,6 +22,50 @@ test "an answer with an arrangement too few or too many is refused" {
   expect Distribution.of([-1, 1], 1) fails Miscounted {}
 }
 
+test "an answer with the right sum at the wrong totals is refused" {
+  wrong: List<List<Tally>> = [
+    [tally(-2, 1), tally(1, 2), tally(3, 1)],   // two counts trade places
+    [tally(-3, 1), tally(-1, 1), tally(2, 2)],  // the distribution is back to front
+    [tally(-1, 2), tally(2, 1), tally(4, 1)],   // every total is one too high
+    [tally(-2, 2), tally(2, 2)],                // the mean is still right
+    [tally(Int.min_value(), 2), tally(1, 1), tally(3, 1)],
+    [tally(-2, 2), tally(1, 1), tally(Int.max_value(), 1)],
+  ]
+  Arrangements.count.answer_next(:ok(wrong[each(0..6)]))
+  expect Distribution.of([-2, -2, 1, 3], 1) fails Miscounted {}
+}
+
+type Rank = Int where -20 <= it <= 20
+type Ranks = List<Rank> where it.size <= 12
+
+test "Go's answer passes, but not once an arrangement is moved" (
+  drawn: Ranks,
+  size: u8,
+  position: u8,
+  distance: Rank,
+) {
+  ranks = drawn.map(rank => Int(rank))
+  chosen = Int(size) % (ranks.size + 1)
+  var tallies = Distribution.of(ranks, chosen).tallies
+  if distance == 0 { return }
+
+  at = Int(position) % tallies.size
+  tallies[at].count = tallies[at].count.checked_sub(Nat.from_u64(1)) else panic("none is zero")
+  tallies.push(tally(tallies[at].total + distance, 1))
+  Arrangements.count.answer_next(:ok(tallies))
+  expect Distribution.of(ranks, chosen) fails Miscounted {}
+}
+
+test "one misplaced arrangement is noticed among 10^41" {
+  ranks = List.filled_by(140, at => at / 7)
+  var tallies = Distribution.of(ranks, 70).tallies
+  at = tallies.size / 2
+  tallies[at].count = tallies[at].count.checked_sub(Nat.from_u64(1)) else panic("none is zero")
+  tallies[at + 1].count = tallies[at + 1].count.add(Nat.from_u64(1))
+  Arrangements.count.answer_next(:ok(tallies))
+  expect Distribution.of(ranks, 70) fails Miscounted {}
+}
+
 test "no answer is a failure" {
   Arrangements.count.answer_next(each(:canceled, :malformed))
   expect Distribution.of([-1, 1], 1) fails NoAnswer {}

@@ -1,6 +1,7 @@
 // The exact rank-sum test of two sets of timings.
 import big { Nat }
-import ./distribution { Distribution, count_beyond, ways }
+import ./distribution { Distribution, count_beyond }
+import ./divisions { ways }
 
 // A whole number of the smallest unit that the benchmark's timings are written in.
 pub type Timing = Nat
