@@ -35,6 +35,11 @@ test "an answer with the right sum at the wrong totals is refused" {
   expect Distribution.of([-2, -2, 1, 3], 1) fails Miscounted {}
 }
 
+test "a total that's a whole cycle of the fingerprint too high is refused" {
+  Arrangements.count.answer_next(:ok([tally(2_147_483_646, 1)]))
+  expect Distribution.of([], 0) fails Miscounted {}
+}
+
 type Rank = Int where -20 <= it <= 20
 type Ranks = List<Rank> where it.size <= 12
 

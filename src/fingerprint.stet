@@ -31,7 +31,8 @@ spec fn weight_of_choices(ranks: [Int], chosen: Int, lowest: Int) -> Int {
 // The tallies have the same fingerprint as the true distribution.
 pub spec fn is_match(tallies: [Tally], ranks: [Int], chosen: Int) -> Bool {
   lowest = ranks.min() else 0
-  tallies.all(tally => tally.total >= chosen * lowest)
+  highest = ranks.max() else 0
+  tallies.all(tally => chosen * lowest <= tally.total <= chosen * highest)
     and weight_of_tallies(tallies, chosen * lowest) % prime
       == weight_of_choices(ranks, chosen, lowest) % prime
 }
@@ -91,19 +92,16 @@ fn residue(number: Nat) -> Residue {
   Int(division.remainder.to_u64() else panic("a remainder is below the prime"))
 }
 
-// Returns none for a total that's below the floor, or absurdly far above it.
-fn weigh_tallies(tallies: [Tally], floor: Int) -> Residue? {
-  claim if result is some(found) {
-    tallies.all(tally => tally.total >= floor)
-      and found == weight_of_tallies(tallies, floor) % prime
-  }
+fn weigh_tallies(tallies: [Tally], floor: Int) -> Residue {
+  proved require every tally in tallies { tally.total >= floor }
+
+  claim result == weight_of_tallies(tallies, floor) % prime
 
   var sum: Residue = 0
   for done, tally in tallies {
     invariant sum == weight_of_tallies(tallies[..done], floor) % prime
 
-    exponent = try tally.total.checked_sub(floor)
-    if exponent < 0 { return none }
+    exponent = tally.total - floor
     proof residues_accumulate(
       weight_of_tallies(tallies[..done], floor),
       tally.count.value(),
@@ -116,8 +114,12 @@ fn weigh_tallies(tallies: [Tally], floor: Int) -> Residue? {
 }
 
 pub fn matches(tallies: [Tally], ranks: [Int], chosen: Size) -> Bool {
-  claim if result { is_match(tallies, ranks, chosen) }
+  claim result == is_match(tallies, ranks, chosen)
 
+  // The weights repeat after 2^31 - 2 totals, so a total that's out of reach could pass for
+  // another.
   lowest = ranks.min() else 0
+  highest = ranks.max() else 0
+  if not tallies.all(tally => chosen * lowest <= tally.total <= chosen * highest) { return false }
   weigh_tallies(tallies, chosen * lowest) == weigh_choices(ranks, chosen, lowest)
 }
