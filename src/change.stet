@@ -1,6 +1,7 @@
 // Decides whether timings changed, by the user's two thresholds.
 import big { Nat }
-import ./evidence { Evidence, Timing, lead_of, swapping_negates_the_lead }
+import ./evidence { Evidence, Timing, values }
+import ./textbook { lead_of, swapping_negates_the_lead }
 
 pub type Probability = Decimal(9)
 pub type Alpha = Probability where 0 < it < 1, "must be above 0 and below 1"
@@ -67,12 +68,12 @@ pub fn detect(
   claim (result == :faster) == (is_proven and passes_size(after, before, thresholds.min_shift))
 
   // Nobody is blamed for a slowdown unless more pairs got slower than got faster.
-  claim if result == :slower { lead_of(before, after) > 0 }
+  claim if result == :slower { lead_of(values(before), values(after)) > 0 }
 
   // The two can't both pass the size threshold, since each would need the lead to go its way.
   proof growth_leads(before, after, thresholds.min_shift)
   proof growth_leads(after, before, thresholds.min_shift)  // The same, from the other side.
-  proof swapping_negates_the_lead(before, after)
+  proof swapping_negates_the_lead(values(before), values(after))
 
   if not is_significant(evidence, thresholds.alpha) { return none }
   if mostly_grew(before, after, thresholds.min_shift) { return :slower }
@@ -82,7 +83,7 @@ pub fn detect(
 
 // Each pair that grew adds 1 to the lead, and no other pair takes away more than 1.
 proof fn growth_leads(from: [Timing], to: [Timing], shift: MinShift) {
-  claim lead_of(from, to)
+  claim lead_of(values(from), values(to))
     >= 2 * to.sum(timing => from.count(other => grew_by(other, timing, shift)))
       - from.size * to.size
 

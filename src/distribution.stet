@@ -2,7 +2,7 @@
 // answer is checked here, and the claims say that no Distribution can skip the check.
 import big { Nat }
 import ./arrangements { Arrangements, Tally }
-import ./divisions { ways }
+import ./divisions { count_far, totals_of, ways }
 import ./fingerprint
 
 // This only adds, so it shares no formula with the Go that it checks.
@@ -31,6 +31,19 @@ pub spec fn count_beyond(tallies: [Tally], distance: Int) -> Int {
   tallies.sum(tally => if tally.total.abs() >= distance { tally.count.value() } else { 0 })
 }
 
+pub spec fn has_true_tails(tallies: [Tally], ranks: [Int], chosen: Int) -> Bool {
+  every distance: Size {
+    count_beyond(tallies, distance) == count_far(totals_of(ranks, chosen), distance)
+  }
+}
+
+// **All that's assumed of Go.** A claim about the value of a p-value has this as its condition.
+pub spec fn go_counted_truly() -> Bool {
+  every Arrangements.count(ranks, chosen) returned answer {
+    if answer is :ok(tallies) { has_true_tails(tallies, ranks, chosen) }
+  }
+}
+
 fn add_counts_beyond(tallies: [Tally], distance: Size) -> Nat {
   claim result.value() == count_beyond(tallies, distance)
 
@@ -55,6 +68,7 @@ pub fn Distribution.of(ranks: [Int], chosen: Size) -> Distribution fails Miscoun
 
   // They're at the right totals too, as far as a fingerprint can tell.
   claim if succeeds { fingerprint.is_match(result.tallies, ranks, chosen) }
+  claim if succeeds and go_counted_truly() { has_true_tails(result.tallies, ranks, chosen) }
 
   :ok(tallies) = Arrangements.count(ranks, chosen) else fail NoAnswer {}
   all = ways_to_choose(ranks.size, chosen)

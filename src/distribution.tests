@@ -1,3 +1,5 @@
+import random
+
 expect "{ways_to_choose(0, 0)}" == "1"
 expect "{ways_to_choose(3, 4)}" == "0"
 expect "{ways_to_choose(100, 50)}" == "100891344545564193334812497256"
@@ -74,4 +76,18 @@ test "one misplaced arrangement is noticed among 10^41" {
 test "no answer is a failure" {
   Arrangements.count.answer_next(each(:canceled, :malformed))
   expect Distribution.of([-1, 1], 1) fails NoAnswer {}
+}
+
+// The proofs' condition has to be one that real runs meet. Stet can't generate an Rng, so it tries
+// this only on the test's calls, where the real Go answers.
+fn count_a_few(edit rng: random.Rng) -> Distribution {
+  tested claim go_counted_truly()
+
+  ranks = List.filled_by(rng.below(8), _ => rng.below(9) - 4)
+  Distribution.of(ranks, rng.below(ranks.size + 1))
+}
+
+test "the real Go meets what the proofs assume of it" (seed: u64) {
+  var rng = random.new(seed)
+  expect not count_a_few(edit rng).tallies.is_empty()
 }

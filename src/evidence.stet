@@ -1,53 +1,51 @@
 // The exact rank-sum test of two sets of timings.
 import big { Nat }
-import ./distribution { Distribution, count_beyond }
+import ./distribution { Distribution, count_beyond, go_counted_truly }
 import ./divisions { ways }
+import ./textbook { all_count, extreme_count, lead_of, rank_of, ranks_of }
 
 // A whole number of the smallest unit that the benchmark's timings are written in.
 pub type Timing = Nat
 
-// 1 if the second timing is longer than the first, -1 if it's shorter, and 0 if they tie.
-pub spec fn order(first: Timing, second: Timing) -> Int {
-  if first.value() < second.value() { 1 } else if first.value() > second.value() { -1 } else { 0 }
-}
-
-spec fn rank_of(timing: Timing, others: [Timing]) -> Int {
-  others.sum(other => order(other, timing))
-}
-
-spec fn ranks_of(pool: [Timing]) -> [Int] { pool.map(timing => rank_of(timing, pool)) }
-
-// Over every pair of an old and a new timing, how many more got slower than got faster.
-pub spec fn lead_of(before: [Timing], after: [Timing]) -> Int {
-  after.sum(timing => before.sum(other => order(other, timing)))
-}
+pub spec fn values(timings: [Timing]) -> [Int] { timings.map(timing => timing.value()) }
 
 // How many of `others` are below `timing`, less how many are above. Among all of the samples,
 // that's twice the distance of its rank from the middle one, where ties share the mean of their
 // ranks. Doubling keeps those means whole.
 fn centered_rank(timing: Timing, others: [Timing]) -> Int {
-  claim result == rank_of(timing, others)
+  claim result == rank_of(timing.value(), values(others))
 
   others.sum(other => timing.compare(other))
 }
 
 // This is also the total of the centered ranks of `after`, since pairs within it cancel out.
 fn lead(before: [Timing], after: [Timing]) -> Int {
-  claim result == lead_of(before, after)
+  claim result == lead_of(values(before), values(after))
 
   after.sum(timing => centered_rank(timing, before))
 }
 
 fn pooled_ranks(before: [Timing], after: [Timing]) -> List<Int> {
-  claim is_permutation(result, ranks_of(before + after)) and result.is_sorted()
+  claim is_permutation(result, ranks_of(values(before) + values(after))) and result.is_sorted()
 
   pool = before + after
-  pool.map(timing => centered_rank(timing, pool)).sorted()
+  ranks = pool.map(timing => centered_rank(timing, pool))
+
+  // These two steps save the prover a long search.
+  prove values(pool) == values(before) + values(after)
+  prove ranks == ranks_of(values(pool))
+  ranks.sorted()
 }
 
 // Of `all` the ways to divide the samples, `extreme` have a lead at least as far from zero as the
 // real one. Their ratio is the two-sided p-value.
 pub data Evidence { lead: Int, extreme: Nat, all: Nat }
+
+pub spec fn Evidence.is_about(self, before: [Int], after: [Int]) -> Bool {
+  @lead == lead_of(before, after)
+    and @extreme.value() == extreme_count(before, after)
+    and @all.value() == all_count(before, after)
+}
 
 pub spec fn Evidence.is_mirror_of(self, other: Evidence) -> Bool {
   @lead == -other.lead
@@ -60,7 +58,7 @@ fn Evidence.from_distribution(
   after: [Timing],
   distribution: Distribution,
 ) -> Evidence {
-  claim result.lead == lead_of(before, after) and result.all == distribution.all
+  claim result.lead == lead_of(values(before), values(after)) and result.all == distribution.all
   claim result.extreme.value() == count_beyond(distribution.tallies, result.lead.abs())
 
   observed = lead(before, after)
@@ -69,26 +67,20 @@ fn Evidence.from_distribution(
 
 pub fn Evidence.of(before: [Timing], after: [Timing]) -> Evidence {
   claim if succeeds {
-    result.lead == lead_of(before, after)
+    result.lead == lead_of(values(before), values(after))
       and result.all.value() == ways(before.size + after.size, min(before.size, after.size))
       and result.extreme.value() <= result.all.value()
   }
 
+  // **The p-value is the textbook's,** for these very samples.
+  claim if succeeds and go_counted_truly() { result.is_about(values(before), values(after)) }
+
   // The two sides' totals are opposite, so either can be counted, and the smaller is quicker.
-  distribution = Distribution.of(pooled_ranks(before, after), min(before.size, after.size))
+  ranks = pooled_ranks(before, after)
+  chosen = min(before.size, after.size)
+  proof textbook.either_side_can_be_counted(values(before), values(after), ranks, chosen)
+  distribution = Distribution.of(ranks, chosen)
   Evidence.from_distribution(before, after, distribution)
-}
-
-pub proof fn swapping_negates_the_lead(before: [Timing], after: [Timing]) {
-  claim lead_of(after, before) == -lead_of(before, after)
-}
-
-proof fn ranks_ignore_the_order(pool: [Timing], other: [Timing]) {
-  require is_permutation(pool, other)
-
-  claim is_permutation(ranks_of(pool), ranks_of(other))
-
-  prove every timing in other { rank_of(timing, pool) == rank_of(timing, other) }
 }
 
 // Go is asked the same question whichever side comes first.
@@ -97,7 +89,10 @@ pub proof fn swapping_keeps_the_ranks(before: [Timing], after: [Timing]) {
     if pooled_ranks(after, before) returns swapped { swapped == ranks }
   }
 
-  ranks_ignore_the_order(before + after, after + before)
+  textbook.ranks_ignore_the_order(values(before) + values(after), values(after) + values(before))
+  if pooled_ranks(before, after) returns ranks and pooled_ranks(after, before) returns swapped {
+    prove is_permutation(swapped, ranks)  // This saves the prover a long search.
+  }
 }
 
 pub proof fn swapping_mirrors_the_evidence(
@@ -111,5 +106,5 @@ pub proof fn swapping_mirrors_the_evidence(
     }
   }
 
-  swapping_negates_the_lead(before, after)
+  textbook.swapping_negates_the_lead(values(before), values(after))
 }
