@@ -17,3 +17,8 @@ test "wide gaps with no ties are only noise" { expect resolution([10, 30], [20, 
 test "identical timings, such as instruction counts, are taken at their word" {
   expect resolution([7, 7], [7, 7]) == :fine
 }
+
+test "of two middle timings, the longer is the measure" {
+  expect resolution([19, 19], [20, 20]) == :fine
+  expect resolution([0, 0], [1, 1]) == :coarse
+}
