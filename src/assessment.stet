@@ -1,11 +1,12 @@
 // Everything that's concluded about each benchmark, and what that means for the build.
 import ./change { Thresholds, passes_evidence, passes_size }
+import ./distribution { go_counted_truly }
 import ./divisions { ways }
 import ./drift { Drift }
-import ./evidence { Evidence }
+import ./evidence { Evidence, values }
 import ./input { Benchmark }
 import ./shift { Shift, typical_shift }
-import ./verdict { Findings, Verdict, decide }
+import ./verdict { Findings, Verdict, decide, verdict_for }
 
 pub data Comparison {
   verdict: Verdict,
@@ -23,10 +24,28 @@ pub fn Comparison.has_drift(self) -> Bool {
 pub data Assessment { benchmark: Benchmark, comparison: Comparison? }
 
 pub fn assess(benchmark: Benchmark, thresholds: Thresholds) -> Assessment {
+  // **The verdict and the p-value follow from the timings,** by the rules in `verdict_for`.
+  claim if succeeds and go_counted_truly() and result.comparison is some(comparison) {
+    comparison.verdict == verdict_for(benchmark.before, benchmark.after, thresholds)
+      and comparison.evidence.is_about(values(benchmark.before), values(benchmark.after))
+  }
+
+  // The rest holds whatever Go answers.
   claim if succeeds and result.comparison is some(comparison) {
     (comparison.verdict == :slower)
       == (passes_evidence(comparison.evidence, thresholds.alpha)
         and passes_size(benchmark.before, benchmark.after, thresholds.min_shift))
+  }
+
+  claim if succeeds and result.comparison is some(comparison) {
+    (comparison.verdict == :faster)
+      == (passes_evidence(comparison.evidence, thresholds.alpha)
+        and passes_size(benchmark.after, benchmark.before, thresholds.min_shift))
+  }
+
+  claim if succeeds and result.comparison?.verdict == :unchanged {
+    not passes_size(benchmark.before, benchmark.after, thresholds.min_shift)
+      and not passes_size(benchmark.after, benchmark.before, thresholds.min_shift)
   }
 
   // The evidence that's reported comes from counts that were checked for these very samples.

@@ -1,7 +1,7 @@
 // Decides whether timings changed, by the user's two thresholds.
 import big { Nat }
 import ./evidence { Evidence, Timing, values }
-import ./textbook { lead_of, swapping_negates_the_lead }
+import ./textbook { all_count, extreme_count, lead_of, swapping_negates_the_lead }
 
 pub type Probability = Decimal(9)
 pub type Alpha = Probability where 0 < it < 1, "must be above 0 and below 1"
@@ -24,6 +24,11 @@ pub fn times(number: Nat, factor: u64) -> Nat {
 // The evidence threshold: the p-value is at most alpha.
 pub spec fn passes_evidence(evidence: Evidence, alpha: Alpha) -> Bool {
   evidence.extreme.value() * 1_000_000_000 <= evidence.all.value() * alpha.units
+}
+
+// The same, of the textbook's p-value for these timings.
+pub spec fn passes_rank_test(before: [Int], after: [Int], alpha: Alpha) -> Bool {
+  extreme_count(before, after) * 1_000_000_000 <= all_count(before, after) * alpha.units
 }
 
 pub fn is_significant(evidence: Evidence, alpha: Alpha) -> Bool {

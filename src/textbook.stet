@@ -72,3 +72,10 @@ pub proof fn either_side_can_be_counted(before: [Int], after: [Int], ranks: [Int
   divisions.the_other_side_is_opposite(ranks_of(pool), after.size, 0, distance)
   divisions.ways_are_symmetric(pool.size, after.size)
 }
+
+// A p-value is never zero.
+pub proof fn the_real_division_counts(before: [Int], after: [Int]) {
+  claim extreme_count(before, after) >= 1
+
+  the_real_division_is_listed(before, after)
+}

@@ -1,10 +1,13 @@
 // Gives a benchmark its verdict. Finding no change isn't enough to call it unchanged: the timings
 // have to rule one out.
 import ./change {
-  MinShift, Thresholds, hundred_percent, is_significant, passes_evidence, passes_size, times,
+  MinShift, Thresholds, hundred_percent, is_significant, passes_evidence, passes_rank_test,
+  passes_size, times,
 }
-import ./evidence { Evidence, Timing }
-import ./resolution { Resolution }
+import ./distribution { go_counted_truly }
+import ./evidence { Evidence, Timing, values }
+import ./resolution { Resolution, resolution_of }
+import ./textbook { all_count, lead_of }
 
 pub table Verdict | label: Str {
   slower          | "SLOWER"
@@ -12,6 +15,34 @@ pub table Verdict | label: Str {
   unchanged       | "unchanged"
   needs_more      | "needs more"
   too_coarse      | "coarse clock"
+}
+
+// The timings after growing by `hundredths` of a percent, in ten-thousandths of their unit.
+spec fn grown_by(timings: [Timing], hundredths: Int) -> [Int] {
+  timings.map(timing => timing.value() * (10_000 + hundredths))
+}
+
+// The rank test shows that `to` falls short of `from` grown by the size threshold, and most pairs
+// of timings agree.
+pub spec fn growth_is_ruled_out(from: [Timing], to: [Timing], thresholds: Thresholds) -> Bool {
+  feared = grown_by(from, thresholds.min_shift.units)
+  seen = grown_by(to, 0)
+  lead_of(feared, seen) < 0
+    and passes_rank_test(feared, seen, thresholds.alpha)
+    and not passes_size(from, to, thresholds.min_shift)
+}
+
+// The rules of a verdict, in terms of nothing but the timings and the thresholds.
+pub spec fn verdict_for(before: [Timing], after: [Timing], thresholds: Thresholds) -> Verdict {
+  is_proven = passes_rank_test(values(before), values(after), thresholds.alpha)
+  if is_proven and passes_size(before, after, thresholds.min_shift) { return :slower }
+  if is_proven and passes_size(after, before, thresholds.min_shift) { return :faster }
+
+  clock = resolution_of(values(before) + values(after), thresholds.min_shift)
+  is_bounded = growth_is_ruled_out(before, after, thresholds)
+    and growth_is_ruled_out(after, before, thresholds)
+  if is_bounded and clock == :fine { return :unchanged }
+  if is_bounded or clock == :reads_zero { :too_coarse } else { :needs_more }
 }
 
 // The three exact tests behind a verdict, and what the timings show of their clock.
@@ -22,14 +53,29 @@ pub data Findings {
   resolution: Resolution,
 }
 
+pub spec fn Findings.are_about(self, before: [Timing], after: [Timing], shift: MinShift) -> Bool {
+  @direct.is_about(values(before), values(after))
+    and @against_slowdown.is_about(grown_by(before, shift.units), grown_by(after, 0))
+    and @against_speedup.is_about(grown_by(after, shift.units), grown_by(before, 0))
+    and @resolution == resolution_of(values(before) + values(after), shift)
+}
+
 // Tests `to` against what `from` would be after growing by the size threshold. A significant
 // negative lead says that `to` falls short of that.
 fn weigh_against_growth(from: [Timing], to: [Timing], shift: MinShift) -> Evidence {
+  claim if succeeds and go_counted_truly() {
+    result.is_about(grown_by(from, shift.units), grown_by(to, 0))
+  }
+
   grown = from.map(timing => times(timing, u64(shift.units) + hundred_percent))
-  Evidence.of(grown, to.map(timing => times(timing, hundred_percent)))
+  seen = to.map(timing => times(timing, hundred_percent))
+  prove values(grown) == grown_by(from, shift.units) and values(seen) == grown_by(to, 0)
+  Evidence.of(grown, seen)
 }
 
 pub fn Findings.of(before: [Timing], after: [Timing], shift: MinShift) -> Findings {
+  claim if succeeds and go_counted_truly() { result.are_about(before, after, shift) }
+
   Findings {
     direct: Evidence.of(before, after),
     against_slowdown: weigh_against_growth(before, after, shift),
@@ -65,6 +111,10 @@ pub fn decide(
       and not passes_size(after, before, thresholds.min_shift)
   }
 
+  claim if findings.are_about(before, after, thresholds.min_shift) {
+    result == verdict_for(before, after, thresholds)
+  }
+
   match change.detect(before, after, findings.direct, thresholds) {
     some(:slower) => return :slower
     some(:faster) => return :faster
@@ -81,6 +131,25 @@ pub fn decide(
     and rules_out_growth(findings.against_speedup, thresholds)
   if is_large or not is_bounded { return :needs_more }
   if findings.resolution == :coarse { :too_coarse } else { :unchanged }
+}
+
+// **Too little data is never "unchanged".** It takes at least 1/alpha ways to divide the samples,
+// and no number of them is enough with a size threshold of 0.
+pub proof fn unchanged_takes_enough_data(
+  before: [Timing],
+  after: [Timing],
+  thresholds: Thresholds,
+) {
+  require verdict_for(before, after, thresholds) == :unchanged
+
+  claim all_count(values(before), values(after)) * thresholds.alpha.units >= 1_000_000_000
+  claim thresholds.min_shift > 0
+
+  textbook.the_real_division_counts(
+    grown_by(before, thresholds.min_shift.units),
+    grown_by(after, 0),
+  )
+  textbook.swapping_negates_the_lead(grown_by(before, 0), grown_by(after, 0))
 }
 
 pub spec fn Verdict.mirrored(self) -> Verdict {

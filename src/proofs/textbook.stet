@@ -48,3 +48,19 @@ proof fn leads_are_rank_totals(pool: [Int], after_size: Int, distance: Int) {
     lead_is_a_rank_total(one.before, one.after, pool)
   }
 }
+
+proof fn the_real_division_is_listed(before: [Int], after: [Int]) {
+  claim divisions_of(before + after, after.size).has(Division { before, after })
+  decreases before.size + after.size
+
+  pool = before + after
+  if after.last() is some(last) {
+    rest = after[..after.size - 1]
+    the_real_division_is_listed(before, rest)
+    prove pool[..pool.size - 1] == before + rest and after == rest + [last]
+  } else if before.last() is some(last) {
+    rest = before[..before.size - 1]
+    the_real_division_is_listed(rest, after)
+    prove pool[..pool.size - 1] == rest + after and before == rest + [last]
+  }
+}
