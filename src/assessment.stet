@@ -30,6 +30,11 @@ pub fn assess(benchmark: Benchmark, thresholds: Thresholds) -> Assessment {
       and comparison.evidence.is_about(values(benchmark.before), values(benchmark.after))
   }
 
+  // **Mirrored verdicts.** So the swapped benchmark, by the claim above, gets the opposite one.
+  claim if succeeds and go_counted_truly() and result.comparison is some(comparison) {
+    verdict_for(benchmark.after, benchmark.before, thresholds) == comparison.verdict.mirrored()
+  }
+
   // The rest holds whatever Go answers.
   claim if succeeds and result.comparison is some(comparison) {
     (comparison.verdict == :slower)
@@ -62,6 +67,7 @@ pub fn assess(benchmark: Benchmark, thresholds: Thresholds) -> Assessment {
   after = benchmark.after
   if before.is_empty() or after.is_empty() { return Assessment { benchmark, comparison: none } }
 
+  proof verdict.the_rules_are_mirrored(before, after, thresholds)
   findings = Findings.of(before, after, thresholds.min_shift)
   comparison = Comparison {
     verdict: decide(before, after, findings, thresholds),

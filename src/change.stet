@@ -75,10 +75,8 @@ pub fn detect(
   // Nobody is blamed for a slowdown unless more pairs got slower than got faster.
   claim if result == :slower { lead_of(values(before), values(after)) > 0 }
 
-  // The two can't both pass the size threshold, since each would need the lead to go its way.
   proof growth_leads(before, after, thresholds.min_shift)
-  proof growth_leads(after, before, thresholds.min_shift)  // The same, from the other side.
-  proof swapping_negates_the_lead(values(before), values(after))
+  proof growth_goes_one_way(before, after, thresholds.min_shift)
 
   if not is_significant(evidence, thresholds.alpha) { return none }
   if mostly_grew(before, after, thresholds.min_shift) { return :slower }
@@ -93,6 +91,15 @@ proof fn growth_leads(from: [Timing], to: [Timing], shift: MinShift) {
       - from.size * to.size
 
   if to.last() is some(last) { growth_leads(from, to[..to.size - 1], shift) }
+}
+
+// The two can't both pass the size threshold, since each would need the lead to go its way.
+pub proof fn growth_goes_one_way(before: [Timing], after: [Timing], shift: MinShift) {
+  claim not (passes_size(before, after, shift) and passes_size(after, before, shift))
+
+  growth_leads(before, after, shift)
+  growth_leads(after, before, shift)
+  swapping_negates_the_lead(values(before), values(after))
 }
 
 // Two runs with the same results are never called slower or faster, whatever Go says.

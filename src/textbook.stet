@@ -79,3 +79,14 @@ pub proof fn the_real_division_counts(before: [Int], after: [Int]) {
 
   the_real_division_is_listed(before, after)
 }
+
+pub proof fn swapping_keeps_the_p_value(before: [Int], after: [Int]) {
+  claim extreme_count(after, before) == extreme_count(before, after)
+  claim all_count(after, before) == all_count(before, after)
+
+  ranks = ranks_of(before + after)
+  ranks_ignore_the_order(before + after, after + before)
+  either_side_can_be_counted(before, after, ranks, after.size)
+  either_side_can_be_counted(after, before, ranks, after.size)
+  swapping_negates_the_lead(before, after)
+}

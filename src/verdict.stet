@@ -156,8 +156,20 @@ pub spec fn Verdict.mirrored(self) -> Verdict {
   if self == :slower { :faster } else if self == :faster { :slower } else { self }
 }
 
-// **Mirrored verdicts.** evidence.stet proves that swapping mirrors the direct test, and the other
-// two just trade places.
+// **Mirrored verdicts.**
+pub proof fn the_rules_are_mirrored(before: [Timing], after: [Timing], thresholds: Thresholds) {
+  claim verdict_for(after, before, thresholds) == verdict_for(before, after, thresholds).mirrored()
+
+  textbook.swapping_keeps_the_p_value(values(before), values(after))
+  resolution.order_is_ignored(
+    values(before) + values(after),
+    values(after) + values(before),
+    thresholds.min_shift,
+  )
+  change.growth_goes_one_way(before, after, thresholds.min_shift)
+}
+
+// `decide` also mirrors findings that came from wrong counts, as long as they're mirrored.
 pub proof fn swapping_mirrors_the_verdict(
   before: [Timing],
   after: [Timing],
