@@ -90,3 +90,24 @@ pub proof fn swapping_keeps_the_p_value(before: [Int], after: [Int]) {
   either_side_can_be_counted(after, before, ranks, after.size)
   swapping_negates_the_lead(before, after)
 }
+
+// Every division of one pool is weighed against one distribution, which is that of their leads.
+pub proof fn each_division_has_the_same_totals(pool: [Int], after_size: Int) {
+  spec all = divisions_of(pool, after_size)
+  spec totals = totals_of(ranks_of(pool), after_size)
+  claim all.map(one => lead_of(one.before, one.after)) == totals
+  claim every one in all {
+    extreme_count(one.before, one.after) == count_far(totals, lead_of(one.before, one.after).abs())
+      and all_count(one.before, one.after) == all.size
+  } by {
+    divisions_keep_the_samples(pool, after_size)
+    ranks_ignore_the_order(pool, one.before + one.after)
+    either_side_can_be_counted(one.before, one.after, ranks_of(pool), after_size)
+  }
+
+  divisions_keep_the_samples(pool, after_size)
+  divisions_match_totals(pool, after_size, pool)
+  prove every one in all { lead_of(one.before, one.after) == lead_of(pool, one.after) } by {
+    lead_is_a_rank_total(one.before, one.after, pool)
+  }
+}
