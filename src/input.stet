@@ -1,12 +1,25 @@
 // Reads files of timings, where each line is a benchmark's name and one or more of its timings.
 import big { Nat }
-import ./evidence { Timing }
+import ./evidence { Timing, values }
+import ./file_format { Number, lines_of, number_in, numbers_for }
 
 // A timing exactly as it was written: `digits` divided by 10 to the power `places`.
 type Reading { digits: Nat, places: Int }
 
 // The timings in one file, by benchmark, in the order that they were taken.
 pub type Run { readings: Map<Text, List<Reading>> }
+
+spec fn Reading.number(self) -> Number { Number { digits: @digits.value(), places: @places } }
+
+spec fn as_numbers(readings: [Reading]) -> [Number] { readings.map(reading => reading.number()) }
+
+pub spec fn Run.numbers(self, name: Text) -> [Number] {
+  if @readings.get(name) is some(found) { as_numbers(found) } else { [] }
+}
+
+pub spec fn Run.is_read_from(self, contents: [u8]) -> Bool {
+  every name: Text { @numbers(name) == numbers_for(lines_of(contents), name) }
+}
 
 pub type InputError =
   | not_utf8(line: Int)
@@ -34,6 +47,8 @@ fn parse_exponent(text: Str) -> Int? {
 }
 
 fn parse_reading(word: Str) -> Reading? {
+  claim if result is some(reading) { reading.number() == number_in(word) }
+
   lower = word.lower_ascii()
   (mantissa, suffix) = lower.cut('e')
   exponent = if suffix is some(text) { try parse_exponent(text) } else { 0 }
@@ -44,8 +59,18 @@ fn parse_reading(word: Str) -> Reading? {
 }
 
 pub fn Run.parse(contents: [u8]) -> Run {
+  // **No timing is left out.** Each name gets exactly the numbers on its lines, in order.
+  claim if succeeds { result.is_read_from(contents) }
+
+  spec lines = lines_of(contents)
   var readings = Map<Text, List<Reading>>(), line = 0
   for bytes in (contents.strip_prefix("\u{feff}") else contents).split('\n') {
+    invariant 0 <= line <= lines.size and _rest.remaining() == lines[line..]
+    invariant every other: Text {
+      Run { readings }.numbers(other) == numbers_for(lines[..line], other)
+    }
+
+    prove lines[..line + 1] == lines[..line] + [bytes]
     line += 1
     text = bytes.utf8() else fail InputError.not_utf8(line)
     words = text.words().list()
@@ -57,7 +82,11 @@ pub fn Run.parse(contents: [u8]) -> Run {
     if words.size == 1 { fail InputError.no_timing(line) }
 
     edit found = readings.get_or_insert(name, [])
-    for word in words[1..] {
+    spec earlier = as_numbers(found)
+    for done, word in words[1..] {
+      invariant as_numbers(found)
+        == earlier + bytes.word_list()[1..1 + done].map(one => number_in(one))
+
       found.push(parse_reading(word) else fail InputError.bad_timing(line, word))
     }
   }

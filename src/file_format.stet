@@ -1,0 +1,28 @@
+// What a file of timings says, for claims to use. None of this is run.
+
+// `digits` divided by 10 to the power `places`.
+pub spec data Number { digits: Int, places: Int }
+
+// The number that a well-formed word stands for.
+pub spec fn number_in(word: [u8]) -> Number {
+  (mantissa, suffix) = word.lower_ascii().cut('e')
+  (whole, after_point) = mantissa.cut('.')
+  fraction = after_point else []
+  exponent = if suffix is some(text) { parsed_int(text) else 0 } else { 0 }
+  Number { digits: value_of_digits(whole + fraction, 10), places: fraction.size - exponent }
+}
+
+pub spec fn lines_of(contents: [u8]) -> [[u8]] {
+  (contents.strip_prefix("\u{feff}") else contents).parts('\n')
+}
+
+// All that follows the name, unless the line is another benchmark's or a comment.
+pub spec fn numbers_on(line: [u8], name: [u8]) -> [Number] {
+  words = line.word_list()
+  if words.size == 0 or words[0] != name or name.starts_with("#") { return [] }
+  words[1..].map(word => number_in(word))
+}
+
+pub spec fn numbers_for(lines: [[u8]], name: [u8]) -> [Number] {
+  lines.flat_map(line => numbers_on(line, name))
+}
