@@ -1,7 +1,11 @@
 // What a file of timings says, for claims to use. None of this is run.
+import big
 
 // `digits` divided by 10 to the power `places`.
 pub spec data Number { digits: Int, places: Int }
+
+// The number times 10 to the power `places`, provided that it has no more places than that.
+pub spec fn Number.scaled(self, places: Int) -> Int { @digits * big.power(10, places - @places) }
 
 // The number that a well-formed word stands for.
 pub spec fn number_in(word: [u8]) -> Number {

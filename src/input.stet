@@ -99,28 +99,74 @@ pub fn Run.parse(contents: [u8]) -> Run {
 // side is empty if its file didn't have the benchmark.
 pub data Benchmark { name: Text, places: Size, before: List<Timing>, after: List<Timing> }
 
-fn Run.readings_of(self, name: Str) -> List<Reading> {
+// The timings are exactly these numbers, all in the benchmark's unit.
+pub spec fn Benchmark.holds(self, before: [Number], after: [Number]) -> Bool {
+  (before + after).all(number => number.places <= @places)
+    and values(@before) == before.map(number => number.scaled(@places))
+    and values(@after) == after.map(number => number.scaled(@places))
+}
+
+pub spec fn are_paired(benchmarks: [Benchmark], before: Run, after: Run) -> Bool {
+  is_complete = every name: Text {
+    if before.numbers(name).size > 0 or after.numbers(name).size > 0 {
+      any one in benchmarks { one.name == name }
+    }
+  }
+
+  is_complete
+    and every at in 1..benchmarks.size { benchmarks[at - 1].name < benchmarks[at].name }
+    and every one in benchmarks { one.holds(before.numbers(one.name), after.numbers(one.name)) }
+}
+
+fn Run.readings_of(self, name: Text) -> List<Reading> {
+  claim as_numbers(result) == @numbers(name)
+
   if @readings.get(name) is some(found) { found } else { [] }
 }
 
 fn Reading.scaled(self, places: Int) -> Timing {
+  claim result.value() == @number().scaled(places)
+
   @digits.mul(Nat.from_u64(10).pow(places - @places))
+}
+
+fn Benchmark.of(name: Text, before: [Reading], after: [Reading]) -> Benchmark {
+  claim result.name == name and result.holds(as_numbers(before), as_numbers(after))
+
+  var places = 0
+  for reading in before + after { places = max(places, reading.places) }
+  Benchmark {
+    name,
+    places,
+    before: before.map(reading => reading.scaled(places)),
+    after: after.map(reading => reading.scaled(places)),
+  }
+}
+
+fn names_in(before: Run, after: Run) -> List<Text> {
+  claim every name: Text {
+    result.has(name) == (before.readings.has(name) or after.readings.has(name))
+  }
+
+  claim every at in 1..result.size { result[at - 1] < result[at] }
+
+  var names = (before.readings.keys() + after.readings.keys()).sorted()
+  names.dedup()
+  names
 }
 
 // Returns every benchmark that's in either run, in order of name.
 pub fn pair_up(before: Run, after: Run) -> List<Benchmark> {
-  var names = (before.readings.keys() + after.readings.keys()).sorted()
-  names.dedup()
-  names.map(name => {
-    old_readings = before.readings_of(name)
-    new_readings = after.readings_of(name)
-    var places = 0
-    for reading in old_readings + new_readings { places = max(places, reading.places) }
-    Benchmark {
-      name,
-      places,
-      before: old_readings.map(reading => reading.scaled(places)),
-      after: new_readings.map(reading => reading.scaled(places)),
-    }
-  })
+  // **No benchmark is left out,** or listed twice, and each has all of its timings.
+  claim are_paired(result, before, after)
+
+  names = names_in(before, after)
+  benchmarks =
+    names.map(name => Benchmark.of(name, before.readings_of(name), after.readings_of(name)))
+  prove benchmarks.map(one => one.name) == names
+  prove every name in names {
+    any one in benchmarks { one.name == name }
+  }
+
+  benchmarks
 }
