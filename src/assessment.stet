@@ -24,6 +24,8 @@ pub fn Comparison.has_drift(self) -> Bool {
 pub data Assessment { benchmark: Benchmark, comparison: Comparison? }
 
 pub fn assess(benchmark: Benchmark, thresholds: Thresholds) -> Assessment {
+  claim if succeeds { result.benchmark == benchmark }
+
   // **The verdict and the p-value follow from the timings,** by the rules in `verdict_for`.
   claim if succeeds and go_counted_truly() and result.comparison is some(comparison) {
     comparison.verdict == verdict_for(benchmark.before, benchmark.after, thresholds)

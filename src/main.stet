@@ -3,11 +3,12 @@
 // Reads two files of timings, and prints a verdict for each benchmark.
 import cli
 import io
-import ./assessment { assess, exit_code }
+import ./assessment { Assessment, assess, exit_code }
 import ./change { Alpha, MinShift, Thresholds }
-import ./distribution
+import ./distribution { go_counted_truly }
 import ./input { Benchmark, Run }
 import ./report
+import ./verdict { verdict_for }
 
 // Decides which benchmarks really slowed down. Each line of BEFORE and AFTER is a benchmark's name
 // and one or more timings. Exits with 1 if any is slower, or else with 3 if any is unsettled, and
@@ -26,7 +27,13 @@ Options is cli.Cli {
 
 type Failure { message: LogLine }
 
+spec fn was_read(run: Run, file: cli.File) -> Bool {
+  any io.read(path, _) returned contents { path == file.path() and run.is_read_from(contents) }
+}
+
 fn read_run(file: cli.File) -> Run {
+  claim if succeeds { was_read(result, file) }
+
   contents = io.read(file.path()) catch e { fail Failure { message: "{e}" } }
   Run.parse(contents) catch e { fail Failure { message: "{file}: {e}" } }
 }
@@ -41,10 +48,21 @@ fn warn_if_large(benchmark: Benchmark) {
   )
 }
 
-fn run(options: Options) -> u8 {
-  thresholds = Thresholds { alpha: options.alpha, min_shift: options.min_shift }
-  benchmarks = input.pair_up(read_run(options.before), read_run(options.after))
-  assessments = benchmarks.map(benchmark => {
+spec fn slowed_down(benchmark: Benchmark, thresholds: Thresholds) -> Bool {
+  benchmark.before.size > 0
+    and benchmark.after.size > 0
+    and verdict_for(benchmark.before, benchmark.after, thresholds) == :slower
+}
+
+fn assess_each(benchmarks: [Benchmark], thresholds: Thresholds) -> List<Assessment> {
+  claim if succeeds { result.map(one => one.benchmark) == benchmarks }
+  claim if succeeds and go_counted_truly() {
+    every one in result {
+      (one.comparison?.verdict == :slower) == slowed_down(one.benchmark, thresholds)
+    }
+  }
+
+  benchmarks.map(benchmark => {
     warn_if_large(benchmark)
     assess(benchmark, thresholds) catch e {
       fail Failure {
@@ -55,7 +73,34 @@ fn run(options: Options) -> u8 {
       }
     }
   })
+}
 
+fn run(options: Options) -> u8 {
+  // Each side is what its own file says.
+  claim before input.pair_up(before, after) {
+    was_read(before, options.before) and was_read(after, options.after)
+  }
+
+  // **Nothing is left out.** What's printed is a report on all of those benchmarks.
+  claim if succeeds {
+    any input.pair_up(_, _) returned benchmarks {
+      any report.render(assessments, _, _) returned text {
+        assessments.map(one => one.benchmark) == benchmarks and io.printed() == text.bytes
+      }
+    }
+  }
+
+  // **A slowdown always fails the build,** by the thresholds that the user gave.
+  spec wanted = Thresholds { alpha: options.alpha, min_shift: options.min_shift }
+  claim if succeeds and go_counted_truly() {
+    any input.pair_up(_, _) returned benchmarks {
+      (result == 1) == any one in benchmarks { slowed_down(one, wanted) }
+    }
+  }
+
+  thresholds = Thresholds { alpha: options.alpha, min_shift: options.min_shift }
+  benchmarks = input.pair_up(read_run(options.before), read_run(options.after))
+  assessments = assess_each(benchmarks, thresholds)
   io.write_stdout(report.render(assessments, options.alpha, options.counts)) catch e {
     fail Failure { message: "the report is incomplete: {e}" }
   }

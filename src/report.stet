@@ -37,7 +37,18 @@ fn median(timings: [Timing], places: Size) -> Text {
   if timings.is_empty() { "-" } else { numbers.median(timings, places) }
 }
 
+// The row has the benchmark's name, its numbers of timings and its verdict.
+spec fn is_row_for(cells: [Text], assessment: Assessment) -> Bool {
+  benchmark = assessment.benchmark
+  cells.size == 8
+    and cells[0] == benchmark.name
+    and cells[1] == "{benchmark.before.size}+{benchmark.after.size}"
+    and if assessment.comparison is some(comparison) { cells[7] == comparison.verdict.label }
+}
+
 fn row(assessment: Assessment) -> List<Text> {
+  claim is_row_for(result, assessment)
+
   benchmark = assessment.benchmark
   measured: List<Text> = [
     benchmark.name,
@@ -108,6 +119,13 @@ fn summary(assessments: [Assessment]) -> Text {
 }
 
 pub fn render(assessments: [Assessment], alpha: Alpha, shows_counts: Bool) -> Text {
+  // **Each benchmark gets its row,** below the heading, and the report begins with that table.
+  claim any unicode.format_table(rows, _) returned laid_out {
+    result.starts_with(laid_out)
+      and rows.size == assessments.size + 1
+      and every at, assessment in assessments { is_row_for(rows[at + 1], assessment) }
+  }
+
   var rows: List<List<Text>> = [
     ["benchmark", "runs", "before", "after", "shift", "p", "drift", "verdict"],
   ]
