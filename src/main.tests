@@ -38,6 +38,9 @@ test "a benchmark in only one file is unsettled, and doesn't hide a slowdown" wi
     expect forward.exit_code == 1 and forward.stdout.contains("only before")
     backward = run_command("after before")
     expect backward.exit_code == 3 and backward.stdout.contains("only after")
+    expect backward.stdout.ends_with(
+      "gone: it needs timings in both files.\n\n2 benchmarks: 0 slower, 1 unsettled\n"
+    )
   })
 }
 

@@ -7,6 +7,7 @@ expect median(timings([300, 100, 200]), 0) == "200"
 expect median(timings([2, 1]), 3) == "0.0015"
 expect median(timings([0, 0]), 2) == "0"
 expect median(timings([123_456_789]), 12) == "0.000123457"
+expect median(timings([1_234_565]), 6) == "1.23456" and median(timings([1_234_575]), 6) == "1.23458"
 expect median(timings([123_456_789]), 0) == "123456789"
 
 fn odds(extreme: u64, all: Nat) -> Text {
