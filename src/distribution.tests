@@ -91,3 +91,8 @@ test "the real Go meets what the proofs assume of it" (seed: u64) {
   var rng = random.new(seed)
   expect not count_a_few(edit rng).tallies.is_empty()
 }
+
+test "true tallies pass in any order" {
+  Arrangements.count.answer_next(:ok([tally(3, 1), tally(-2, 2), tally(1, 1)]))
+  expect "{Distribution.of([-2, -2, 1, 3], 1).beyond(2)}" == "3"
+}

@@ -88,6 +88,7 @@ fn weigh_choices(ranks: [Int], chosen: Size, lowest: Int) -> Residue {
 fn residue(number: Nat) -> Residue {
   claim result == number.value() % prime
 
+  if number.to_u64() is some(small) { return Int(small % prime) }
   division = number.div_rem(Nat.from_u64(prime)) else panic("the prime isn't zero")
   Int(division.remainder.to_u64() else panic("a remainder is below the prime"))
 }
@@ -97,17 +98,27 @@ fn weigh_tallies(tallies: [Tally], floor: Int) -> Residue {
 
   claim result == weight_of_tallies(tallies, floor) % prime
 
-  var sum: Residue = 0
+  var sum: Residue = 0, previous = floor, factor: Residue = 1
   for done, tally in tallies {
     invariant sum == weight_of_tallies(tallies[..done], floor) % prime
+    invariant previous >= floor and factor == base.power(previous - floor) % prime
 
-    exponent = tally.total - floor
+    // Go's totals rise in small steps, so each weight is quickest to get from the one before.
+    if tally.total >= previous {
+      proof power_of_sum(base, previous - floor, tally.total - previous)
+      proof residues_multiply(base.power(previous - floor), base.power(tally.total - previous))
+      factor = factor * weight(tally.total - previous) % prime
+    } else {
+      factor = weight(tally.total - floor)
+    }
+
+    previous = tally.total
     proof residues_accumulate(
       weight_of_tallies(tallies[..done], floor),
       tally.count.value(),
-      base.power(exponent),
+      base.power(tally.total - floor),
     )
-    sum = (sum + residue(tally.count) * weight(exponent)) % prime
+    sum = (sum + residue(tally.count) * factor) % prime
   }
 
   sum
