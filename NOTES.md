@@ -9,6 +9,8 @@
   Measuring both against the old time would break rule 3.
 - **Should a huge benchmark be refused?** It's warned about and then counted, since the spec gives no
   limit and asks for exact counts. Several hundred timings a side can use all of a machine's memory.
+- **Is `-1` or `1e1000` a number, where a name is expected?** Only a word that would be read as a
+  timing is refused there. These two are taken as names, and show up as benchmarks in the report.
 
 ## Rules that must always hold
 1. The arrangement counts add up to the exact number of ways to divide the samples, ties or not.
@@ -28,10 +30,12 @@
   nothing is ever "unchanged".
 - Of two middle ratios, the shift is the one nearer to no change, or none if they lie on either side
   of it. From zero to any other time is "infinitely" slower.
+- A median is shown to six digits, with a half rounded to even, but its whole part is never cut.
 - A shift is shown rounded down, and a p-value rounded up to three digits. Verdicts use exact values.
 - The clock is coarse if most timings are zero, or if some tie and the smallest gap between different
-  ones is more than the size threshold of the middle timing. Timings that are all the same, and not
-  zero, are taken at their word. A coarse clock can still show a slowdown or a speedup.
+  ones is more than the size threshold of the middle timing, or of the longer if there are two.
+  Timings that are all the same, and not zero, are taken at their word. A coarse clock can still
+  show a slowdown or a speedup.
 - The drift check compares a run's first half with its last, using at most 50 timings from each end.
   A run that's too short to check is shown as "too few", and doesn't make the benchmark unsettled.
 - The suggested number of repetitions is twice the smaller side, and at least the fewest that could

@@ -61,21 +61,41 @@ Ten against 1,000 take half a second. Past 40,000 pairs it warns you first. To c
 STET_FOREIGN_MB, and a count that needs more then crashes with exit code 101.
 
 ## What's proved, and what's only tested
-**Checked on every count.** Go's counts must add up to the number of ways to divide the samples, or
-there's no report. It's proved that this number is right, and that no p-value skips the check.
+Nothing is proved about the Go that does the counting.
 
-**Proved:**
-- A benchmark is slower exactly when its p-value passes the evidence threshold and more than half of
-  its pairs of timings grew by the size threshold. The same timings on both sides are never slower
-  or faster, whatever Go answers.
-- Swapping the sides gives the same ranks to count, the same p-value from the same counts, and the
-  mirrored verdict from mirrored findings.
-- A benchmark is never "unchanged" if most of its pairs grew, or most shrank, by the size threshold.
-- Given the verdicts, the exit code is 1 exactly when one is slower, and is 0 only if all are faster
-  or unchanged, with no drift found.
+**Checked on every count.** Go's counts must add up to the number of ways to divide the samples, and
+have the same fingerprint as the true distribution, or there's no report. It's proved that this number
+and this fingerprint are right, and that no p-value skips either check. Counts at the wrong totals
+could still pass, by a coincidence of about one in two billion, or if they were forged to.
+
+**Proved, provided that Go's counts are true:**
+- Each p-value is the share of all divisions of that benchmark's timings that are at least as extreme
+  as the real one.
+- A benchmark is slower, or faster, exactly when that p-value passes the evidence threshold and more
+  than half of its pairs of timings grew, or shrank, by the size threshold.
+- Swapping before and after mirrors each verdict.
+- Of all the ways to divide any timings, at most alpha are called slower or faster. That's the rate
+  of false alarms if your change did nothing and the machine was steady.
+- "Unchanged" takes a clock that isn't coarse, and two tests that pass the evidence threshold: that
+  the new timings fall short of the old ones grown by the size threshold, and the reverse. So it
+  never comes from samples with fewer than 1/alpha divisions, or with a size threshold of 0.
+- Once the report is written, the exit code is 1 exactly when some benchmark is slower by those rules.
+
+**Proved, whatever Go answers:**
+- A benchmark is only slower if most of its pairs grew by the size threshold, only faster if most
+  shrank by it, and never "unchanged" in either case. The same timings on both sides are never slower
+  or faster.
+- If both files are accepted, each benchmark in either is assessed once, with exactly the timings on
+  its lines, in order and on the right side.
+- Each benchmark gets one row of the table, with its name, its numbers of timings and, if both files
+  have it, its verdict. The proof stops where the rows are handed to a library to be lined up.
+- Given the verdicts, the exit code is 0 only if all are faster or unchanged, with no drift found.
 
 **Only tested:**
-- Go's individual counts, and so the p-values and the rate of false alarms, against brute force.
-- That the whole command mirrors its verdicts. The proofs leave out Go, the check of the clock, and
-  the code that gathers the findings.
-- Ruling out a change, the shift that's shown, drift, the advice, reading files and printing.
+- That Go's counts are true, against brute force and a plain count, and that true ones pass the checks.
+- Which files, words and options are accepted, and the messages and exit code of an error.
+- Drift, the shift and the medians that are shown, how a p-value is rounded, the advice and the
+  summary. test/model.py compares all of those with a brute-force model, on small benchmarks.
+
+The claims are worded in the terms of src/textbook.stet, src/file_format.stet and `verdict_for` in
+src/verdict.stet, so read those to see exactly what's promised.
