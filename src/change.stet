@@ -98,7 +98,7 @@ pub proof fn growth_goes_one_way(before: [Timing], after: [Timing], shift: MinSh
   claim not (passes_size(before, after, shift) and passes_size(after, before, shift))
 
   growth_leads(before, after, shift)
-  growth_leads(after, before, shift)
+  growth_leads(after, before, shift)  // The same, from the other side.
   swapping_negates_the_lead(values(before), values(after))
 }
 

@@ -46,8 +46,6 @@ fn weight(exponent: Int) -> Residue {
   root = weight(exponent / 2)
   square = root * root % prime
   proof power_of_sum(base, exponent / 2, exponent / 2)
-  proof residues_multiply(base.power(exponent / 2), base.power(exponent / 2))
-  proof residues_multiply(base.power(exponent - 1), base)
   if exponent % 2 == 0 { square } else { square * base % prime }
 }
 
@@ -106,18 +104,12 @@ fn weigh_tallies(tallies: [Tally], floor: Int) -> Residue {
     // Go's totals rise in small steps, so each weight is quickest to get from the one before.
     if tally.total >= previous {
       proof power_of_sum(base, previous - floor, tally.total - previous)
-      proof residues_multiply(base.power(previous - floor), base.power(tally.total - previous))
       factor = factor * weight(tally.total - previous) % prime
     } else {
       factor = weight(tally.total - floor)
     }
 
     previous = tally.total
-    proof residues_accumulate(
-      weight_of_tallies(tallies[..done], floor),
-      tally.count.value(),
-      base.power(tally.total - floor),
-    )
     sum = (sum + residue(tally.count) * factor) % prime
   }
 

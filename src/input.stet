@@ -161,12 +161,5 @@ pub fn pair_up(before: Run, after: Run) -> List<Benchmark> {
   claim are_paired(result, before, after)
 
   names = names_in(before, after)
-  benchmarks =
-    names.map(name => Benchmark.of(name, before.readings_of(name), after.readings_of(name)))
-  prove benchmarks.map(one => one.name) == names
-  prove every name in names {
-    any one in benchmarks { one.name == name }
-  }
-
-  benchmarks
+  names.map(name => Benchmark.of(name, before.readings_of(name), after.readings_of(name)))
 }

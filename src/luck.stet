@@ -47,7 +47,6 @@ proof fn few_are_rare(totals: [Int], limit: Int, distance: Int) {
     <= limit
 
   if count_far(totals, distance) * 1_000_000_000 > limit {
-    prove distance <= totals.sum(total => total.abs())
     few_are_rare(totals, limit, distance + 1)
   }
 }

@@ -63,10 +63,10 @@ pub fn Resolution.of(before: [Timing], after: [Timing], shift: MinShift) -> Reso
 
   var gaps = List<Nat>()
   for at in 1..pool.size {
+    // This is what ties the loop to the lemmas about neighbors.
     invariant values(gaps) == gaps_in(sorted[..at])
 
     gap = pool[at].checked_sub(pool[at - 1]) else panic("the pool is sorted")
-    prove sorted[..at + 1][..at] == sorted[..at]
     if not gap.is_zero() { gaps.push(gap) }
   }
 
@@ -84,7 +84,6 @@ pub proof fn order_is_ignored(pool: [Int], other: [Int], shift: MinShift) {
 
   claim resolution_of(pool, shift) == resolution_of(other, shift)
 
-  permutation_has_same_items(pool, other)
   prove every timing in pool { is_middle(timing, pool) == is_middle(timing, other) }
   prove has_ties(pool) == has_ties(other)
   prove varies(pool) == varies(other)

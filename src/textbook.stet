@@ -64,11 +64,10 @@ pub proof fn either_side_can_be_counted(before: [Int], after: [Int], ranks: [Int
 
   pool = before + after
   distance = lead_of(before, after).abs()
-  unfold extreme_count(before, after)
   leads_are_rank_totals(pool, after.size, distance)
   divisions.order_is_ignored(ranks, ranks_of(pool), chosen, 0, distance)
   swapping_negates_the_lead(pool, pool)
-  prove ranks_of(pool).sum() == 0
+  prove ranks_of(pool).sum() == 0  // So the two sides' totals are opposite.
   divisions.the_other_side_is_opposite(ranks_of(pool), after.size, 0, distance)
   divisions.ways_are_symmetric(pool.size, after.size)
 }
@@ -105,7 +104,6 @@ pub proof fn each_division_has_the_same_totals(pool: [Int], after_size: Int) {
     either_side_can_be_counted(one.before, one.after, ranks_of(pool), after_size)
   }
 
-  divisions_keep_the_samples(pool, after_size)
   divisions_match_totals(pool, after_size, pool)
   prove every one in all { lead_of(one.before, one.after) == lead_of(pool, one.after) } by {
     lead_is_a_rank_total(one.before, one.after, pool)

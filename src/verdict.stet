@@ -69,7 +69,6 @@ fn weigh_against_growth(from: [Timing], to: [Timing], shift: MinShift) -> Eviden
 
   grown = from.map(timing => times(timing, u64(shift.units) + hundred_percent))
   seen = to.map(timing => times(timing, hundred_percent))
-  prove values(grown) == grown_by(from, shift.units) and values(seen) == grown_by(to, 0)
   Evidence.of(grown, seen)
 }
 

@@ -29,11 +29,6 @@ proof fn split_on(ranks: [Int], at: Int, chosen: Int, start: Int, distance: Int)
   if at < rest.size {
     split_on(rest, at, chosen, start, distance)
     split_on(rest, at, chosen - 1, start + last, distance)
-    prove ranks.without(at)[..rest.size - 1] == rest.without(at)
-    split_on_last(ranks.without(at), chosen, start, distance)
-    split_on_last(ranks.without(at), chosen - 1, start + ranks[at], distance)
-  } else {
-    prove ranks.without(at) == rest
   }
 }
 
@@ -43,7 +38,6 @@ pub proof fn order_is_ignored(ranks: [Int], others: [Int], chosen: Int, start: I
   claim far_choices(ranks, chosen, start, distance) == far_choices(others, chosen, start, distance)
 
   if ranks.last() is some(last) {
-    prove others.has(last)
     if others.find_where(other => other == last) is some(at) {
       rest = ranks[..ranks.size - 1]
       split_on_last(ranks, chosen, start, distance)
@@ -62,7 +56,6 @@ pub proof fn the_other_side_is_opposite(ranks: [Int], chosen: Int, start: Int, d
   if ranks.last() is some(last) {
     rest = ranks[..ranks.size - 1]
     split_on_last(ranks, chosen, start, distance)
-    split_on_last(ranks, ranks.size - chosen, -start - ranks.sum(), distance)
     the_other_side_is_opposite(rest, chosen, start, distance)
     the_other_side_is_opposite(rest, chosen - 1, start + last, distance)
   }

@@ -1,18 +1,10 @@
 // Lemmas about weights, and their remainders.
 part of fingerprint
 
-proof fn residues_multiply(first: Int, second: Int) {
-  require first >= 0, second >= 0
-
-  claim (first % prime) * (second % prime) % prime == first * second % prime
-}
-
 proof fn residues_accumulate(sum: Int, first: Int, second: Int) {
   require sum >= 0, first >= 0, second >= 0
 
   claim (sum % prime + (first % prime) * (second % prime)) % prime == (sum + first * second) % prime
-
-  residues_multiply(first, second)
 }
 
 proof fn totals_have_a_floor(ranks: [Int], chosen: Int, lowest: Int) {

@@ -19,14 +19,7 @@ proof fn ties_leave_fewer_gaps(sorted: [Int]) {
 
   if sorted.size > 1 {
     rest = sorted[..sorted.size - 1]
-    last = sorted[sorted.size - 1]
     ties_leave_fewer_gaps(rest)
-    prove sorted == rest + [last]
-    prove every timing in sorted {
-      sorted.count_of(timing) == rest.count_of(timing) + Int(timing == last)
-    }
-
-    prove (rest.count_of(last) > 0) == (rest[rest.size - 1] == last)
   }
 }
 
@@ -53,11 +46,7 @@ proof fn neighbors_are_closest(sorted: [Int], limit: Int) {
 
   if sorted.size > 1 {
     rest = sorted[..sorted.size - 1]
-    gap = sorted[sorted.size - 1] - sorted[sorted.size - 2]
     neighbors_are_closest(rest, limit)
-    prove is_spaced(sorted, limit)
-      == (is_spaced(rest, limit) and (gap == 0 or gap * 10_000 > limit))
-    prove gaps_in(sorted) == if gap == 0 { gaps_in(rest) } else { gaps_in(rest) + [gap] }
   }
 }
 
@@ -66,14 +55,6 @@ proof fn count_finds_the_place(sorted: [Int], at: Int, limit: Int) {
   require is_ascending(sorted), 0 <= at < sorted.size
 
   claim (sorted[at] <= limit) == (at < sorted.count(timing => timing <= limit))
-
-  prove sorted == sorted[..at] + [sorted[at]] + sorted[at + 1..]
-
-  if sorted[at] <= limit {
-    prove sorted[..at].count(timing => timing <= limit) == at
-  } else {
-    prove sorted[at + 1..].count(timing => timing <= limit) == 0
-  }
 }
 
 proof fn neighbors_are_enough(sorted: [Int], shift: MinShift) {
@@ -92,16 +73,13 @@ proof fn neighbors_are_enough(sorted: [Int], shift: MinShift) {
     }
 
   count_finds_the_place(sorted, sorted.size / 2, 0)
-  prove sorted.count_of(0) == sorted.count(timing => timing <= 0)
   prove every timing in sorted { is_middle(timing, sorted) == (timing == middle) } by {
     count_finds_the_place(sorted, sorted.size / 2, timing)
     count_finds_the_place(sorted, sorted.size / 2, timing - 1)
-    count_same(sorted, other => other < timing, other => other <= timing - 1)
   }
 
   ties_leave_fewer_gaps(sorted)
   differences_leave_gaps(sorted)
   prove varies(sorted) == (gaps.size > 0)
   neighbors_are_closest(sorted, middle * shift.units)
-  prove has_wide_gaps(sorted, shift) == is_spaced(sorted, middle * shift.units)
 }

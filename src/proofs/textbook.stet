@@ -19,10 +19,6 @@ proof fn lead_is_a_rank_total(before: [Int], after: [Int], pool: [Int]) {
   claim lead_of(before, after) == lead_of(pool, after)
 
   swapping_negates_the_lead(after, after)
-  prove every timing in after { rank_of(timing, pool) == rank_of(timing, before + after) }
-  prove every timing in after {
-    rank_of(timing, pool) == rank_of(timing, before) + rank_of(timing, after)
-  }
 }
 
 proof fn divisions_match_totals(part: [Int], after_size: Int, pool: [Int]) {
@@ -53,14 +49,11 @@ proof fn the_real_division_is_listed(before: [Int], after: [Int]) {
   claim divisions_of(before + after, after.size).has(Division { before, after })
   decreases before.size + after.size
 
-  pool = before + after
   if after.last() is some(last) {
     rest = after[..after.size - 1]
     the_real_division_is_listed(before, rest)
-    prove pool[..pool.size - 1] == before + rest and after == rest + [last]
   } else if before.last() is some(last) {
     rest = before[..before.size - 1]
     the_real_division_is_listed(rest, after)
-    prove pool[..pool.size - 1] == rest + after and before == rest + [last]
   }
 }
