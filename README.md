@@ -84,7 +84,7 @@ could still pass, by a coincidence of about one in two billion, or if they were 
 **Proved, whatever Go answers:**
 - A benchmark is only slower if most of its pairs grew by the size threshold, only faster if most
   shrank by it, and never "unchanged" in either case. The same timings on both sides are never slower
-  or faster.
+  or faster. These proofs stop at the functions that give one benchmark its verdict.
 - If both files are accepted, each benchmark in either is assessed once, with exactly the timings on
   its lines, in order and on the right side.
 - Each benchmark gets one row of the table, with its name, its numbers of timings and, if both files

@@ -6,6 +6,7 @@ import io
 import ./assessment { Assessment, assess, exit_code }
 import ./change { Alpha, MinShift, Thresholds }
 import ./distribution { go_counted_truly }
+import ./evidence { values }
 import ./input { Benchmark, Run }
 import ./report
 import ./verdict { verdict_for }
@@ -54,12 +55,20 @@ spec fn slowed_down(benchmark: Benchmark, thresholds: Thresholds) -> Bool {
     and verdict_for(benchmark.before, benchmark.after, thresholds) == :slower
 }
 
+spec fn follows_the_rules(assessment: Assessment, thresholds: Thresholds) -> Bool {
+  before = assessment.benchmark.before
+  after = assessment.benchmark.after
+  comparison = assessment.comparison else return before.size == 0 or after.size == 0
+  before.size > 0
+    and after.size > 0
+    and comparison.verdict == verdict_for(before, after, thresholds)
+    and comparison.evidence.is_about(values(before), values(after))
+}
+
 fn assess_each(benchmarks: [Benchmark], thresholds: Thresholds) -> List<Assessment> {
   claim if succeeds { result.map(one => one.benchmark) == benchmarks }
   claim if succeeds and go_counted_truly() {
-    every one in result {
-      (one.comparison?.verdict == :slower) == slowed_down(one.benchmark, thresholds)
-    }
+    every one in result { follows_the_rules(one, thresholds) }
   }
 
   benchmarks.map(benchmark => {
@@ -85,13 +94,22 @@ fn run(options: Options) -> u8 {
   claim if succeeds {
     any input.pair_up(_, _) returned benchmarks {
       any report.render(assessments, _, _) returned text {
-        assessments.map(one => one.benchmark) == benchmarks and io.printed() == text.bytes
+        assessments.map(one => one.benchmark) == benchmarks
+          and io.printed() == text.bytes
+          and result == exit_code(assessments)
       }
     }
   }
 
-  // **A slowdown always fails the build,** by the thresholds that the user gave.
+  // Its verdicts go by the thresholds that the user gave.
   spec wanted = Thresholds { alpha: options.alpha, min_shift: options.min_shift }
+  claim before report.render(assessments, _, _) {
+    if go_counted_truly() {
+      every one in assessments { follows_the_rules(one, wanted) }
+    }
+  }
+
+  // **A slowdown always fails the build.**
   claim if succeeds and go_counted_truly() {
     any input.pair_up(_, _) returned benchmarks {
       (result == 1) == any one in benchmarks { slowed_down(one, wanted) }
@@ -109,6 +127,8 @@ fn run(options: Options) -> u8 {
 }
 
 fn main() -> u8 {
+  claim every run(_) returned code { result == code }
+
   options = cli.read<Options>("benchverdict") catch e { return cli.report(e) }
   run(options) catch failure { io.report(2, "benchverdict: {failure.message}") }
 }
