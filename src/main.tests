@@ -148,3 +148,17 @@ test "wrong counts give no verdicts" with scenarios {
     expect run_command("before after") == refusal(`"a": the arrangement counts don't add up`)
   })
 }
+
+// These are differences between readings of a 0.1 ms clock, as floats print them.
+test "a coarse clock is noticed when its timings are a rounding error apart" with scenarios {
+  one_tick = " 0.10000000000002274 0.09999999999990905"
+  two_ticks = " 0.20000000000004547 0.1999999999999318"
+
+  // The mean goes from 1.2 to 1.4 ticks.
+  before = "a" + (one_tick.repeat(4) + two_ticks).repeat(5)
+  after = "a" + (one_tick.repeat(3) + two_ticks.repeat(2)).repeat(5)
+  with_files(before, after, () => {
+    result = run_command("before after")
+    expect result.stdout.contains("coarse clock") and result.exit_code == 3
+  })
+}
