@@ -1,4 +1,5 @@
-import ./helpers { timings }
+import random
+import ./helpers { Ticks, numbers, timings }
 
 fn resolution(before: [Int], after: [Int]) -> Resolution {
   Resolution.of(timings(before), timings(after), 5)
@@ -21,4 +22,21 @@ test "identical timings, such as instruction counts, are taken at their word" {
 test "of two middle timings, the longer is the measure" {
   expect resolution([19, 19], [20, 20]) == :fine
   expect resolution([0, 0], [1, 1]) == :coarse
+}
+
+// Two equal readings of a clock subtract to exactly zero, but any others can be a little off. A
+// float has few ways to be off, so some timings still tie. Here it's the first, which comes twice.
+fn with_errors(ticks: Ticks, edit rng: random.Rng) -> List<Int> {
+  read = ticks.map(tick => if tick == 0 { 0 } else { tick * 1_000_000 + rng.below(501) - 250 })
+  read + [read[0]]
+}
+
+test "rounding errors don't change what the timings show of their clock" (
+  before: Ticks,
+  after: Ticks,
+  seed: u64,
+) {
+  var rng = random.new(seed)
+  expect resolution(with_errors(before, edit rng), with_errors(after, edit rng))
+    == resolution(numbers(before) + [before[0]], numbers(after) + [after[0]])
 }
