@@ -33,7 +33,8 @@
 - A median is shown to six digits, with a half rounded to even, but its whole part is never cut.
 - A shift is shown rounded down, and a p-value rounded up to three digits. Verdicts use exact values.
 - The clock is coarse if most timings are zero, or if some tie and the smallest gap between different
-  ones is more than the size threshold of the middle timing, or of the longer if there are two.
+  ones is more than the size threshold of the middle timing, or of the longer if there are two. A
+  gap of up to a fiftieth of that threshold is taken for a rounding error, and doesn't count.
   Timings that are all the same, and not zero, are taken at their word. A coarse clock can still
   show a slowdown or a speedup.
 - The drift check compares a run's first half with its last, using at most 50 timings from each end.

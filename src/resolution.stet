@@ -1,81 +1,87 @@
 // Notices a clock whose tick is too long to show a change of the size threshold. Rank tests handle
 // its ties exactly, but a slowdown of half a tick leaves the typical timing where it was.
-part proofs/resolution
-
 import big { Nat }
 import ./change { MinShift, hundred_percent, times }
 import ./evidence { Timing, values }
+import ./pool { Pool, is_middle }
 
 pub type Resolution =
   | fine        // or nothing shows otherwise
   | coarse      // a tick is more than the size threshold of the middle timing
   | reads_zero  // most timings are zero
 
-// Of two middle timings, this is the longer.
-spec fn is_middle(timing: Int, pool: [Int]) -> Bool {
-  pool.count(other => other < timing) <= pool.size / 2 < pool.count(other => other <= timing)
+// Timings of the same number of ticks needn't be equal, as when they were subtracted as floats.
+// They may differ by the size threshold divided by this.
+const error_divisor = 50
+
+spec fn number_within(pool: [Int], low: Int, distance: Int) -> Int {
+  pool.count(high => low <= high <= low + distance)
 }
 
-spec fn has_ties(pool: [Int]) -> Bool {
-  any timing in pool { pool.count_of(timing) > 1 }
-}
-
-spec fn varies(pool: [Int]) -> Bool {
-  any low in pool {
-    any high in pool { low < high }
+// Some pairs tie, some are more than `threshold` apart, and all others are within `error`.
+spec fn shows_ticks(pool: [Int], error: Int, threshold: Int) -> Bool {
+  opaque
+  has_ties = any low in pool { number_within(pool, low, 0) > 1 }
+  has_wide_gaps = any low in pool {
+    any high in pool { high > low + threshold }
   }
-}
 
-spec fn has_wide_gaps(pool: [Int], shift: MinShift) -> Bool {
-  every middle in pool {
-    every low in pool {
-      every high in pool {
-        if is_middle(middle, pool) and low < high { (high - low) * 10_000 > middle * shift.units }
-      }
-    }
+  has_no_others = every low in pool {
+    number_within(pool, low, error) == number_within(pool, low, threshold)
   }
+
+  has_ties and has_wide_gaps and has_no_others
 }
 
 pub spec fn resolution_of(pool: [Int], shift: MinShift) -> Resolution {
   opaque
   if 2 * pool.count_of(0) > pool.size { return :reads_zero }
-  if has_ties(pool) and varies(pool) and has_wide_gaps(pool, shift) { :coarse } else { :fine }
+  is_coarse = any middle in pool {
+    threshold = middle * shift.units / 10_000
+    is_middle(middle, pool) and shows_ticks(pool, threshold / 50, threshold)
+  }
+
+  if is_coarse { :coarse } else { :fine }
 }
 
-// The tick is taken to be the smallest gap between two timings, provided that some timings tie.
+fn divided(number: Nat, divisor: u64) -> Nat {
+  require divisor > 0
+
+  claim result.value() == number.value() / divisor
+
+  division = number.div_rem(Nat.from_u64(divisor)) else panic("the divisor isn't zero")
+  division.quotient
+}
+
+fn count_within(pool: Pool, low: Timing, distance: Nat) -> Int {
+  claim result == number_within(values(pool.timings), low.value(), distance.value())
+
+  pool.count_up_to(low.add(distance)) - pool.count_below(low)
+}
+
+fn finds_ticks(pool: Pool, error: Nat, threshold: Nat) -> Bool {
+  claim result == shows_ticks(values(pool.timings), error.value(), threshold.value())
+
+  timings = pool.timings
+  timings.any(low => count_within(pool, low, Nat.zero()) > 1)
+    and timings.any(low => pool.count_up_to(low.add(threshold)) < timings.size)
+    and timings.all(low => count_within(pool, low, error) == count_within(pool, low, threshold))
+}
+
 pub fn Resolution.of(before: [Timing], after: [Timing], shift: MinShift) -> Resolution {
   require not before.is_empty(), not after.is_empty()
 
   claim result == resolution_of(values(before) + values(after), shift)
 
-  var pool = before + after
-  pool.sort_with((first, second) => first.compare(second) < 0)
-  spec sorted = values(pool)
-  proof {
-    permutation_map(pool, before + after, timing => timing.value())
-    prove values(before + after) == values(before) + values(after)
-    order_is_ignored(sorted, values(before) + values(after), shift)
-    neighbors_are_enough(sorted, shift)
-  }
+  pool = Pool.of(before + after)
+  prove values(before + after) == values(before) + values(after)
+  proof order_is_ignored(values(pool.timings), values(before) + values(after), shift)
 
-  middle = pool[pool.size / 2]
+  middle = pool.middle()
   if middle.is_zero() { return :reads_zero }
 
-  var gaps = List<Nat>()
-  for at in 1..pool.size {
-    // This is what ties the loop to the lemmas about neighbors.
-    invariant values(gaps) == gaps_in(sorted[..at])
-
-    gap = pool[at].checked_sub(pool[at - 1]) else panic("the pool is sorted")
-    if not gap.is_zero() { gaps.push(gap) }
-  }
-
-  prove values(gaps) == gaps_in(sorted)
-  has_tie = gaps.size < pool.size - 1
-  threshold = times(middle, u64(shift.units))
-  is_wide = gaps.all(gap => times(gap, hundred_percent).compare(threshold) > 0)
-  prove is_wide == every gap in values(gaps) { gap * 10_000 > middle.value() * shift.units }
-  if has_tie and not gaps.is_empty() and is_wide { :coarse } else { :fine }
+  threshold = divided(times(middle, u64(shift.units)), hundred_percent)
+  if finds_ticks(pool, divided(threshold, error_divisor), threshold) { :coarse } else { :fine }
 }
 
 // The clock is the same, whichever side its timings are on.
@@ -85,7 +91,26 @@ pub proof fn order_is_ignored(pool: [Int], other: [Int], shift: MinShift) {
   claim resolution_of(pool, shift) == resolution_of(other, shift)
 
   prove every timing in pool { is_middle(timing, pool) == is_middle(timing, other) }
-  prove has_ties(pool) == has_ties(other)
-  prove varies(pool) == varies(other)
-  prove has_wide_gaps(pool, shift) == has_wide_gaps(other, shift)
+  prove every middle in pool {
+    threshold = middle * shift.units / 10_000
+    shows_ticks(pool, threshold / 50, threshold) == shows_ticks(other, threshold / 50, threshold)
+  } by {
+    threshold = middle * shift.units / 10_000
+    ticks_ignore_the_order(pool, other, threshold / 50, threshold)
+  }
+}
+
+proof fn ticks_ignore_the_order(pool: [Int], other: [Int], error: Int, threshold: Int) {
+  require is_permutation(pool, other)
+
+  claim shows_ticks(pool, error, threshold) == shows_ticks(other, error, threshold)
+
+  prove every low in pool { number_within(pool, low, 0) == number_within(other, low, 0) }
+  prove every low in pool {
+    number_within(pool, low, error) == number_within(other, low, error)
+  }
+
+  prove every low in pool {
+    number_within(pool, low, threshold) == number_within(other, low, threshold)
+  }
 }

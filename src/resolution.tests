@@ -40,3 +40,17 @@ test "rounding errors don't change what the timings show of their clock" (
   expect resolution(with_errors(before, edit rng), with_errors(after, edit rng))
     == resolution(numbers(before) + [before[0]], numbers(after) + [after[0]])
 }
+
+test "a gap is a rounding error if it's within a fiftieth of the size threshold" {
+  expect resolution([10_000, 10_000], [9990, 20_000]) == :coarse
+  expect resolution([10_000, 10_000], [9989, 20_000]) == :fine
+}
+
+test "an outlier doesn't make a fine clock coarse, however dense its other timings are" {
+  dense = List.filled_by(100, at => 10_000 + at)
+  expect resolution(dense, dense + [20_000]) == :fine
+}
+
+test "nor does it if they're very steady, as long as none tie" {
+  expect resolution([10_000, 10_001], [10_002, 20_000]) == :fine
+}

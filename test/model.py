@@ -50,9 +50,10 @@ def verdict(before, after):
     if not (rules_out_growth(before, after) and rules_out_growth(after, before)):
         return "needs more"
 
-    values = sorted(set(pool))
-    tick = min((high - low for low, high in zip(values, values[1:])), default=0)
-    return "coarse clock" if len(values) < len(pool) and tick > middle * (GROWTH - 1) else "unchanged"
+    threshold = middle * (GROWTH - 1)
+    gaps = [high - low for low, high in itertools.combinations(pool, 2)]
+    tick = min((gap for gap in gaps if gap > threshold / 50), default=0)
+    return "coarse clock" if 0 in gaps and tick > threshold else "unchanged"
 
 
 def shift(before, after):
