@@ -50,3 +50,13 @@ test "damaged input is read or refused, and never panics" (position: u8, byte: u
   run = Run.parse(contents) catch _ { return }
   expect pair_up(run, run).all(found => found.before == found.after and found.before.size > 0)
 }
+
+test "a carriage return ends a comment" {
+  expect paired("# warming up\rslow 1 2\nb 3\n", "b 4")
+    == [benchmark("b", 0, [3], [4]), benchmark("slow", 0, [1, 2], [])]
+}
+
+test "files that each begin with a byte-order mark can be joined" {
+  expect paired("\u{feff}a 1 2\r\n" + "\u{feff}a 3\r\n", "a 4")
+    == [benchmark("a", 0, [1, 2, 3], [4])]
+}
