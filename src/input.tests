@@ -60,3 +60,31 @@ test "files that each begin with a byte-order mark can be joined" {
   expect paired("\u{feff}a 1 2\r\n" + "\u{feff}a 3\r\n", "a 4")
     == [benchmark("a", 0, [1, 2, 3], [4])]
 }
+
+table Ending | text: Str {
+  lf         | "\n"
+  cr_lf      | "\r\n"
+  cr         | "\r"
+}
+
+type Content = blank | comment | timing(u8)
+type Line { has_mark: Bool, content: Content, ending: Ending }
+
+test "every timing is read, however the lines begin and end" (lines: List<Line>) {
+  var contents = "", expected = List<Int>()
+  for line in lines {
+    if line.has_mark { contents.add("\u{feff}") }
+    match line.content {
+      :blank => {}
+      :comment => contents.add("# a 1")
+      :timing(value) => {
+        contents.add("a {value}")
+        expected.push(value)
+      }
+    }
+
+    contents.add(line.ending.text)
+  }
+
+  expect paired(contents + "a 0", "a 1") == [benchmark("a", 0, expected + [0], [1])]
+}
