@@ -24,6 +24,7 @@
 
 ## Other rules
 - Benchmarks are listed in the byte order of their names.
+- A line ends with LF, CR LF or CR. Any line may begin with a byte-order mark, so files can be joined.
 - Timings are read exactly, so `1.5` ties with `15e-1`. They may be zero, but have no sign, and an
   exponent is from -999 to 999. A name can't be a number, and a file with no timings is an error.
 - Alpha has up to 9 decimal places, and the size threshold up to 2. With a size threshold of 0,

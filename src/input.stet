@@ -58,20 +58,27 @@ fn parse_reading(word: Str) -> Reading? {
   Reading { digits, places: fraction.size - exponent }
 }
 
+// Any line may begin with a byte-order mark, since files may have been joined.
+fn split_lines(contents: [u8]) -> List<List<u8>> {
+  claim result == lines_of(contents)
+
+  plain = contents.replace("\r\n", "\n").replace("\r", "\n")
+  plain.split('\n').map(line => copy (line.strip_prefix("\u{feff}") else line))
+}
+
 pub fn Run.parse(contents: [u8]) -> Run {
   // **No timing is left out.** Each name gets exactly the numbers on its lines, in order.
   claim if succeeds { result.is_read_from(contents) }
 
-  spec lines = lines_of(contents)
-  var readings = Map<Text, List<Reading>>(), line = 0
-  for bytes in (contents.strip_prefix("\u{feff}") else contents).split('\n') {
-    invariant 0 <= line <= lines.size and _rest.remaining() == lines[line..]
+  lines = split_lines(contents)
+  var readings = Map<Text, List<Reading>>()
+  for at, bytes in lines {
     invariant every other: Text {
-      Run { readings }.numbers(other) == numbers_for(lines[..line], other)
+      Run { readings }.numbers(other) == numbers_for(lines[..at], other)
     }
 
-    prove lines[..line + 1] == lines[..line] + [bytes]
-    line += 1
+    prove lines[..at + 1] == lines[..at] + [bytes]
+    line = at + 1
     text = bytes.utf8() else fail InputError.not_utf8(line)
     words = text.words().list()
     name = words.first() else continue

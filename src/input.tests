@@ -41,6 +41,7 @@ test "a word that isn't a timing is refused" {
 
 expect Run.parse("12 13 14") fails InputError.no_name(1)
 expect Run.parse("a 1\n\nb") fails InputError.no_timing(3)
+expect Run.parse("a 1\r\n\ra 2\n\r\nb") fails InputError.no_timing(5)
 expect Run.parse([0x61, 0xff, 0x20, 0x31]) fails InputError.not_utf8(1)
 expect Run.parse("# nothing\n") fails InputError.empty
 
