@@ -89,3 +89,13 @@ test "every timing is read, however the lines begin and end" (lines: List<Line>)
 
   expect paired(contents + "a 0", "a 1") == [benchmark("a", 0, expected + [0], [1])]
 }
+
+test "a number isn't a name, even if it couldn't be a timing" {
+  word = each("-1", "+3", "-.5e-3", "1e1000", "1e-1000", "1e99999999999999999999")
+  expect Run.parse("a 1\n{word} 5 5") fails InputError.no_name(2)
+}
+
+test "a name may begin like a number" {
+  name = each("1k", "3des", "1.2.3", "e5", "1e", "-", "-O2", "inf", "NaN")
+  expect paired("{name} 1", "{name} 2") == [benchmark(name, 0, [1], [2])]
+}
