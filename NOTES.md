@@ -9,8 +9,6 @@
   Measuring both against the old time would break rule 3.
 - **Should a huge benchmark be refused?** It's warned about and then counted, since the spec gives no
   limit and asks for exact counts. Several hundred timings a side can use all of a machine's memory.
-- **Is `-1` or `1e1000` a number, where a name is expected?** Only a word that would be read as a
-  timing is refused there. These two are taken as names, and show up as benchmarks in the report.
 
 ## Rules that must always hold
 1. The arrangement counts add up to the exact number of ways to divide the samples, ties or not.
@@ -26,7 +24,8 @@
 - Benchmarks are listed in the byte order of their names.
 - A line ends with LF, CR LF or CR. Any line may begin with a byte-order mark, so files can be joined.
 - Timings are read exactly, so `1.5` ties with `15e-1`. They may be zero, but have no sign, and an
-  exponent is from -999 to 999. A name can't be a number, and a file with no timings is an error.
+  exponent is from -999 to 999. A name can't be a number, even `-1` or `1e1000`, and a file with no
+  timings is an error.
 - Alpha has up to 9 decimal places, and the size threshold up to 2. With a size threshold of 0,
   nothing is ever "unchanged".
 - Of two middle ratios, the shift is the one nearer to no change, or none if they lie on either side

@@ -58,6 +58,12 @@ fn parse_reading(word: Str) -> Reading? {
   Reading { digits, places: fraction.size - exponent }
 }
 
+// This includes numbers that can't be timings, such as -1.
+fn is_number(word: Str) -> Bool {
+  _ = word.parse_float() catch e { return e is :too_large }
+  true
+}
+
 // Any line may begin with a byte-order mark, since files may have been joined.
 fn split_lines(contents: [u8]) -> List<List<u8>> {
   claim result == lines_of(contents)
@@ -85,7 +91,7 @@ pub fn Run.parse(contents: [u8]) -> Run {
     if name.starts_with("#") { continue }
 
     // Taking a number for a name would lose a timing without a word.
-    if parse_reading(name) is not none { fail InputError.no_name(line) }
+    if is_number(name) { fail InputError.no_name(line) }
     if words.size == 1 { fail InputError.no_timing(line) }
 
     edit found = readings.get_or_insert(name, [])

@@ -95,6 +95,12 @@ test "a number isn't a name, even if it couldn't be a timing" {
   expect Run.parse("a 1\n{word} 5 5") fails InputError.no_name(2)
 }
 
+test "no timing is taken for a name" {
+  word = each("0", "007", "2.", ".5", "9".repeat(400)) + each("", "e0", "E+2", "e-999", "e999")
+  expect parse_reading(word) is not none
+  expect Run.parse("{word} 5") fails InputError.no_name(1)
+}
+
 test "a name may begin like a number" {
   name = each("1k", "3des", "1.2.3", "e5", "1e", "-", "-O2", "inf", "NaN")
   expect paired("{name} 1", "{name} 2") == [benchmark(name, 0, [1], [2])]
