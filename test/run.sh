@@ -2,12 +2,13 @@
 # Runs the built program, $PROGRAM, with its Go half, on large benchmarks.
 set -eu
 
-# Runs the program, saves what it prints in the file out, and checks its exit code.
+# Runs the program, saves what it prints in the file out, and checks its exit code, which is 124
+# if it ran out of time.
 expect_exit() {
   expected_code=$1
   shift
   code=0
-  "$PROGRAM" "$@" > out || code=$?
+  timeout 30 "$PROGRAM" "$@" > out || code=$?
   [ "$code" = "$expected_code" ] || { echo "$*: exit code $code, not $expected_code"; exit 1; }
 }
 
@@ -30,6 +31,12 @@ expect_text '2 of 92549072262470879878244758693221706389840827423788740485341931
 timings 2000 2000 > baseline
 timings 10 2000 > short
 expect_exit 0 baseline short
+expect_text unchanged
+
+# A very long baseline from a coarse clock has few totals to count, so it takes about a second.
+awk 'BEGIN { for (i = 0; i < 100000; i++) print "a", 1000 + i % 3 }' > ticks
+echo 'a 1000 1001 1002 1001 1000' > five
+expect_exit 0 ticks five
 expect_text unchanged
 
 # A report that's lost is an error, even if its news was good.
