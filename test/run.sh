@@ -39,6 +39,16 @@ echo 'a 1000 1001 1002 1001 1000' > five
 expect_exit 0 ticks five
 expect_text unchanged
 
+# One timing leaves next to nothing to count. So whatever is on the other side, this only runs out
+# of time if some step grows with the square of its length.
+echo 'a 1' > one
+for values in 1 3 1000 150000; do
+  awk -v values="$values" \
+    'BEGIN { for (i = 0; i < 150000; i++) print "a", 1000000 + i * 7919 % values }' > long
+  expect_exit 1 one long
+  expect_exit 0 --min-shift 20 long one
+done
+
 # A report that's lost is an error, even if its news was good.
 code=0
 "$PROGRAM" short short > /dev/full 2> out || code=$?
