@@ -2,6 +2,7 @@
 import big { Nat }
 import ./distribution { Distribution, count_beyond, go_counted_truly }
 import ./divisions { ways }
+import ./pool { Pool }
 import ./textbook { all_count, extreme_count, lead_of, rank_of, ranks_of }
 
 // A whole number of the smallest unit that the benchmark's timings are written in.
@@ -12,28 +13,30 @@ pub spec fn values(timings: [Timing]) -> [Int] { timings.map(timing => timing.va
 // How many of `others` are below `timing`, less how many are above. Among all of the samples,
 // that's twice the distance of its rank from the middle one, where ties share the mean of their
 // ranks. Doubling keeps those means whole.
-fn centered_rank(timing: Timing, others: [Timing]) -> Int {
-  claim result == rank_of(timing.value(), values(others))
+fn centered_rank(timing: Timing, others: Pool) -> Int {
+  claim result == rank_of(timing.value(), values(others.timings))
 
-  others.sum(other => timing.compare(other))
+  others.count_below(timing) - (others.timings.size - others.count_up_to(timing))
 }
 
 // This is also the total of the centered ranks of `after`, since pairs within it cancel out.
 fn lead(before: [Timing], after: [Timing]) -> Int {
   claim result == lead_of(values(before), values(after))
 
-  after.sum(timing => centered_rank(timing, before))
+  pool = Pool.of(before)
+  after.sum(timing => centered_rank(timing, pool))
 }
 
 fn pooled_ranks(before: [Timing], after: [Timing]) -> List<Int> {
   claim is_permutation(result, ranks_of(values(before) + values(after))) and result.is_sorted()
 
-  pool = before + after
-  ranks = pool.map(timing => centered_rank(timing, pool))
+  pool = Pool.of(before + after)
+  ranks = pool.timings.map(timing => centered_rank(timing, pool))
 
-  // These two steps save the prover a long search.
-  prove values(pool) == values(before) + values(after)
-  prove ranks == ranks_of(values(pool))
+  // These steps save the prover a long search.
+  prove values(before + after) == values(before) + values(after)
+  prove ranks == ranks_of(values(pool.timings))
+  proof textbook.ranks_ignore_the_order(values(pool.timings), values(before) + values(after))
   ranks.sorted()
 }
 
