@@ -3,9 +3,10 @@
 // Reads two files of timings, and prints a verdict for each benchmark.
 import cli
 import io
+import ./arrangements { Arrangements }
 import ./assessment { Assessment, assess, exit_code }
 import ./change { Alpha, MinShift, Thresholds }
-import ./distribution { go_counted_truly }
+import ./distribution { Distribution, go_counted_truly }
 import ./evidence { values }
 import ./input { Benchmark, Run }
 import ./report
@@ -128,6 +129,9 @@ fn run(options: Options) -> u8 {
 
 fn main() -> u8 {
   claim every run(_) returned code { result == code }
+
+  // **No count skips the checks.** Go is only ever asked by the function that makes them.
+  claim never uses Arrangements except [Distribution.of]
 
   options = cli.read<Options>("benchverdict") catch e { return cli.report(e) }
   run(options) catch failure { io.report(2, "benchverdict: {failure.message}") }

@@ -1,6 +1,6 @@
 // These tests run the real main, and the real Go, on a simulated machine.
+import big { Nat }
 import server/scenarios { CommandResult, run_command }
-import ./arrangements { Arrangements }
 
 fn with_files(before: Str, after: Str, scene: fn()) {
   scenarios.run(main, autostart: false, files: [("before", before), ("after", after)], scene)
@@ -144,6 +144,13 @@ test "no counts give no verdicts" with scenarios {
 
 test "wrong counts give no verdicts" with scenarios {
   Arrangements.count.answer_next(:ok([]))
+  with_files(steady, slowed, () => {
+    expect run_command("before after") == refusal(`"a": the arrangement counts don't add up`)
+  })
+}
+
+test "counts that add up, but at the wrong totals, give no verdicts" with scenarios {
+  Arrangements.count.answer_next(:ok([arrangements.Tally { total: 0, count: Nat.from_u64(70) }]))
   with_files(steady, slowed, () => {
     expect run_command("before after") == refusal(`"a": the arrangement counts don't add up`)
   })
