@@ -11,7 +11,6 @@ pub fn Pool.of(timings: [Timing]) -> Pool {
 
   var sorted = copy timings
   sorted.sort_with((first, second) => first.compare(second) < 0)
-  proof permutation_map(sorted, timings, timing => timing.value())
   Pool { timings: sorted }
 }
 

@@ -74,7 +74,6 @@ pub fn Resolution.of(before: [Timing], after: [Timing], shift: MinShift) -> Reso
   claim result == resolution_of(values(before) + values(after), shift)
 
   pool = Pool.of(before + after)
-  prove values(before + after) == values(before) + values(after)
   proof order_is_ignored(values(pool.timings), values(before) + values(after), shift)
 
   middle = pool.middle()
@@ -90,7 +89,6 @@ pub proof fn order_is_ignored(pool: [Int], other: [Int], shift: MinShift) {
 
   claim resolution_of(pool, shift) == resolution_of(other, shift)
 
-  prove every timing in pool { is_middle(timing, pool) == is_middle(timing, other) }
   prove every middle in pool {
     threshold = middle * shift.units / 10_000
     shows_ticks(pool, threshold / 50, threshold) == shows_ticks(other, threshold / 50, threshold)
