@@ -9,6 +9,19 @@
   Measuring both against the old time would break rule 3.
 - **Should a huge benchmark be refused?** It's warned about and then counted, since the spec gives no
   limit and asks for exact counts. Several hundred timings a side can use all of a machine's memory.
+- **Should a slowdown in a minority of repetitions block a build?** It doesn't, since the spec asks
+  for the typical shift. With 40 timings a side, a quarter can get ten times slower and the benchmark
+  is "unchanged". A check of the mean could make it unsettled, but one outlier could then do so too.
+- **Should a clock be called coarse when the timings leave it in doubt?** It isn't, so these can be
+  "unchanged", and may break rule 5. A fine clock can give the same timings, so a stricter guess
+  would unsettle good benchmarks. An option that states the clock's tick would settle all three.
+  - Every timing is the same, as in `1 1 1 1`. That may be one tick, or a count of instructions.
+  - The ticks are rounded, as a 15.6 ms clock's are to `31 32 46 47`. The tick is taken to be 1.
+  - Only one file's clock is coarse, as in `2 2 1 2` against `1.98 2.01`. The files are judged together.
+- **Should a run pass if drift in it couldn't have been seen?** It does. `100 120 140 160 180 200 220`
+  is too short to check, and a long run that's twice as slow in its middle shows no drift. Either can
+  make the other side "faster", with exit code 0. The alternative is to demand 8 timings a side at the
+  default alpha, and to test the middle too, with more false alarms.
 
 ## Rules that must always hold
 1. The arrangement counts add up to the exact number of ways to divide the samples, ties or not.
@@ -23,6 +36,7 @@
 ## Other rules
 - Benchmarks are listed in the byte order of their names.
 - A line ends with LF, CR LF or CR. Any line may begin with a byte-order mark, so files can be joined.
+- Spaces, tabs and form feeds separate words. Any other space, such as a no-break one, is part of a word.
 - Timings are read exactly, so `1.5` ties with `15e-1`. They may be zero, but have no sign, and an
   exponent is from -999 to 999. A name can't be a number, even `-1` or `1e1000`, and a file with no
   timings is an error.

@@ -26,7 +26,7 @@ startup: a change can't be shown or ruled out. Try 6 repetitions on each side.
 
 Each line of a file is a benchmark's name and one or more timings, such as `12`, `0.35` or `1.5e-6`,
 in the order that they were taken. A name may have several lines. Both files have to use the same
-unit, which isn't written. Blank lines, and those that begin with `#`, are skipped.
+clock, and the same unit, which isn't written. Blank lines, and those that begin with `#`, are skipped.
 
 | Option | Default | Meaning |
 |-|-|-|
@@ -54,11 +54,16 @@ means that it drifted or has one of the last three verdicts below, and with 0 if
 | coarse clock | The clock's tick could hide such a change, so more repetitions won't rule it out |
 | only before, only after | The other file doesn't have the benchmark |
 
+A verdict is about the typical timing, and not the mean. A benchmark can be "unchanged" although a
+quarter of its repetitions got ten times slower. A coarse clock is guessed from the timings, and can
+be missed. NOTES.md has the known cases.
+
 ## How much it can count
 There's no limit on timings, but exact counting grows with about the fifth power of their number. One
 benchmark with 100 on each side takes a second, 200 take 25 s and 1 GB, and 250 take 70 s and 1.7 GB.
 Ten against 1,000 take half a second. Past 40,000 pairs it warns you first. To cap its memory, set
-STET_FOREIGN_MB, and a count that needs more then crashes with exit code 101.
+STET_FOREIGN_MB, and a count that needs more then crashes with exit code 101. Under about 200 MB, Go
+may not start at all, which is exit code 2.
 
 ## What's proved, and what's only tested
 Nothing is proved about the Go that does the counting.
@@ -76,9 +81,10 @@ could still pass, by a coincidence of about one in two billion, or if they were 
 - Swapping before and after mirrors each verdict.
 - Of all the ways to divide any timings, at most alpha are called slower or faster. That's the rate
   of false alarms if your change did nothing and the machine was steady.
-- "Unchanged" takes a clock that isn't coarse, and two tests that pass the evidence threshold: that
-  the new timings fall short of the old ones grown by the size threshold, and the reverse. So it
-  never comes from samples with fewer than 1/alpha divisions, or with a size threshold of 0.
+- "Unchanged" takes two tests that pass the evidence threshold: that the new timings fall short of
+  the old ones grown by the size threshold, and the reverse. So it never comes from samples with
+  fewer than 1/alpha divisions, or with a size threshold of 0. Nor does it come from timings that
+  show a coarse clock by the rule in NOTES.md, though that rule doesn't find every coarse clock.
 - Once the report is written, the exit code is 1 exactly when some benchmark is slower by those rules.
 
 **Proved, whatever Go answers:**
