@@ -1,27 +1,12 @@
 # Notes
 
 ## Open questions
-- **Is the evidence threshold for each benchmark, or for the whole suite?** It's for each one, so a
-  verdict never depends on which other benchmarks ran. A large suite should lower it.
-- **Should drift overrule a verdict?** It doesn't, because a little drift would then hide a large
-  slowdown. It's reported beside the verdict, and makes the benchmark unsettled.
-- **What is a 5% speedup?** The mirror of a 5% slowdown: the old time is 5% more than the new one.
-  Measuring both against the old time would break rule 3.
-- **Should a huge benchmark be refused?** It's warned about and then counted, since the spec gives no
-  limit and asks for exact counts. Several hundred timings a side can use all of a machine's memory.
-- **Should a slowdown in a minority of repetitions block a build?** It doesn't, since the spec asks
-  for the typical shift. With 40 timings a side, a quarter can get ten times slower and the benchmark
-  is "unchanged". A check of the mean could make it unsettled, but one outlier could then do so too.
 - **Should a clock be called coarse when the timings leave it in doubt?** It isn't, so these can be
   "unchanged", and may break rule 5. A fine clock can give the same timings, so a stricter guess
   would unsettle good benchmarks. An option that states the clock's tick would settle all three.
   - Every timing is the same, as in `1 1 1 1`. That may be one tick, or a count of instructions.
   - The ticks are rounded, as a 15.6 ms clock's are to `31 32 46 47`. The tick is taken to be 1.
   - Only one file's clock is coarse, as in `2 2 1 2` against `1.98 2.01`. The files are judged together.
-- **Should a run pass if drift in it couldn't have been seen?** It does. `100 120 140 160 180 200 220`
-  is too short to check, and a long run that's twice as slow in its middle shows no drift. Either can
-  make the other side "faster", with exit code 0. The alternative is to demand 8 timings a side at the
-  default alpha, and to test the middle too, with more false alarms.
 
 ## Rules that must always hold
 1. The arrangement counts add up to the exact number of ways to divide the samples, ties or not.
@@ -34,6 +19,12 @@
 6. A slowdown always fails the build, and no timing or benchmark is silently left out.
 
 ## Other rules
+- The evidence threshold is for each benchmark, so a verdict never depends on which others ran.
+- Drift doesn't overrule a verdict. It's reported beside it, and makes the benchmark unsettled.
+- A run whose drift couldn't be seen may pass.
+- A speedup is the mirror of a slowdown: at 5%, the old time is 5% more than the new one.
+- A huge benchmark is warned about, and then counted.
+- A slowdown in a minority of repetitions needn't block a build.
 - Benchmarks are listed in the byte order of their names.
 - A line ends with LF, CR LF or CR. Any line may begin with a byte-order mark, so files can be joined.
 - Spaces, tabs and form feeds separate words. Any other space, such as a no-break one, is part of a word.

@@ -44,7 +44,8 @@ means that it drifted or has one of the last three verdicts below, and with 0 if
 - **p** is the share of all ways to divide the samples whose rank total is at least as far from its
   mean as the real one, in either direction (the exact Wilcoxon rank-sum test).
 - **drift** names a run whose start and end differ by both thresholds. At the default alpha, a run
-  needs 8 timings to be checked.
+  needs 8 timings to be checked. So drift is missed in a short run, and in the middle of a long one,
+  and such a run may pass.
 
 | Verdict | Meaning |
 |-|-|
