@@ -169,3 +169,47 @@ test "a coarse clock is noticed when its timings are a rounding error apart" wit
     expect result.stdout.contains("coarse clock") and result.exit_code == 3
   })
 }
+
+fn reported(code: u8, printed: Str) -> CommandResult {
+  CommandResult { exit_code: code, stdout: "{printed}\n" }
+}
+
+test "a clock whose ticks were rounded is coarse once its tick is stated" with scenarios {
+  before = "load 31 32 31 31 32 31 31 32 31 31\n"
+  after = "load 31 47 31 32 31 31 46 31 32 31\n"
+  printed = """
+    benchmark   runs  before  after  shift      p  drift  verdict
+    load       10+10      31     31   none  0.536  no     coarse clock
+
+    load: the clock is too coarse to rule out a change. Time more work in each repetition.
+
+    1 benchmark: 0 slower, 1 unsettled
+    """
+  with_files(before, after, () => {
+    expect run_command("--tick 15.6 before after") == reported(3, printed)
+  })
+}
+
+test "a coarse baseline is coarse against a fine run once its tick is stated" with scenarios {
+  before = """
+    scan 2 2 1 2 2 2 2 1 2 2
+    hash 2 2 2 2
+    """
+  after = """
+    scan 1.98 2.01 2.02 1.99 2.01 1.98 2.02 1.99
+    hash 2 2 2 2
+    """
+  printed = """
+    benchmark  runs  before  after         shift      p  drift    verdict
+    hash        4+4       2      2          none      1  too few  coarse clock
+    scan       10+8       2      2  0.50% slower  0.522  no       coarse clock
+
+    hash: the clock is too coarse to rule out a change. Time more work in each repetition.
+    scan: the clock is too coarse to rule out a change. Time more work in each repetition.
+
+    2 benchmarks: 0 slower, 2 unsettled
+    """
+  with_files(before, after, () => {
+    expect run_command("--tick 1 before after") == reported(3, printed)
+  })
+}
