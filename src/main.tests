@@ -213,3 +213,27 @@ test "a coarse baseline is coarse against a fine run once its tick is stated" wi
     expect run_command("--tick 1 before after") == reported(3, printed)
   })
 }
+
+type Middle = Int where 1000 <= it <= 9999
+type Exponent = Int where -30 <= it <= 30
+type WholePercent = Int where 1 <= it <= 200
+type Places = Int where 0 <= it <= 9
+
+// Nothing in these timings shows a coarse clock. The tick is the size threshold of the middle
+// one, give or take 1 in its last place.
+test "no tick that could hide a slowdown passes, in any unit" (
+  middle: Middle,
+  exponent: Exponent,
+  percent: WholePercent,
+  places: Places,
+) with scenarios {
+  line = "a" + [-1, 0, 0, 1].map(wobble => " {middle + wobble}e{exponent}").join("")
+  with_files(line, line, () => {
+    for excess in [-1, 0, 1] {
+      tick = "{middle * percent * 10.pow(places) + excess}e{exponent - 2 - places}"
+      result = run_command("--tick {tick} --min-shift {percent} before after")
+      expect result.exit_code == if excess > 0 { 3 } else { 0 }
+      expect result.stdout.contains(if excess > 0 { "coarse clock" } else { "unchanged" })
+    }
+  })
+}
