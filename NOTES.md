@@ -1,22 +1,22 @@
 # Notes
 
 ## Open questions
-- **Should a clock be called coarse when the timings leave it in doubt?** It isn't, so these can be
-  "unchanged", and may break rule 5. A fine clock can give the same timings, so a stricter guess
-  would unsettle good benchmarks. An option that states the clock's tick would settle all three.
-  - Every timing is the same, as in `1 1 1 1`. That may be one tick, or a count of instructions.
-  - The ticks are rounded, as a 15.6 ms clock's are to `31 32 46 47`. The tick is taken to be 1.
-  - Only one file's clock is coarse, as in `2 2 1 2` against `1.98 2.01`. The files are judged together.
+- **Should a stated tick be added to the shift that was seen?** It's only compared with the size
+  threshold, as the owner asked. So with `--tick 1`, `30 30 30 30` against `31 31 31 31` is
+  "unchanged", though the work may have grown from 30.0 to 31.9, which is over 6%.
 
 ## Rules that must always hold
 1. The arrangement counts add up to the exact number of ways to divide the samples, ties or not.
 2. A benchmark is called slower exactly when it passes both the evidence threshold and my size
    threshold.
-3. Swapping before and after mirrors each verdict.
+3. Swapping before and after mirrors each verdict, with any tick or none.
 4. If my change did nothing, luck alone gets it called slower or faster no more often than the
    evidence threshold says.
 5. Too little data is never passed off as "unchanged".
 6. A slowdown always fails the build, and no timing or benchmark is silently left out.
+7. A benchmark is never "unchanged" when the tick that I state is more than the size threshold of its
+   middle timing.
+8. Stating a tick never changes which benchmarks are slower or faster.
 
 ## Other rules
 - The evidence threshold is for each benchmark, so a verdict never depends on which others ran.
@@ -37,9 +37,9 @@
   of it. From zero to any other time is "infinitely" slower.
 - A median is shown to six digits, with a half rounded to even, but its whole part is never cut.
 - A shift is shown rounded down, and a p-value rounded up to three digits. Verdicts use exact values.
-- The clock is coarse if most timings are zero, or if some tie and the smallest gap between different
-  ones is more than the size threshold of the middle timing, or of the longer if there are two. A
-  gap of up to a fiftieth of that threshold is taken for a rounding error, and doesn't count.
+- With any tick or none, the clock is guessed to be coarse if most timings are zero, or if some tie
+  and the smallest gap between different ones is more than the size threshold of the middle timing.
+  A gap of up to a fiftieth of that threshold is taken for a rounding error, and doesn't count.
   Timings that are all the same, and not zero, are taken at their word. A coarse clock can still
   show a slowdown or a speedup.
 - The drift check compares a run's first half with its last, using at most 50 timings from each end.

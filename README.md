@@ -26,12 +26,13 @@ startup: a change can't be shown or ruled out. Try 6 repetitions on each side.
 
 Each line of a file is a benchmark's name and one or more timings, such as `12`, `0.35` or `1.5e-6`,
 in the order that they were taken. A name may have several lines. Both files have to use the same
-clock, and the same unit, which isn't written. Blank lines, and those that begin with `#`, are skipped.
+unit, which isn't written. Blank lines, and those that begin with `#`, are skipped.
 
 | Option | Default | Meaning |
 |-|-|-|
 | `--alpha P` | 0.05 | The evidence threshold: the largest p-value that counts |
 | `--min-shift PERCENT` | 5 | The size threshold: the smallest shift that counts |
+| `--tick T` | | The clock's tick, in the timings' unit, for every benchmark |
 | `--counts` | | Also print the exact counts behind each p-value |
 
 It exits with 1 if any benchmark is slower. Otherwise it exits with 3 if any is unsettled, which
@@ -56,8 +57,20 @@ means that it drifted or has one of the last three verdicts below, and with 0 if
 | only before, only after | The other file doesn't have the benchmark |
 
 A verdict is about the typical timing, and not the mean. A benchmark can be "unchanged" although a
-quarter of its repetitions got ten times slower. A coarse clock is guessed from the timings, and can
-be missed. NOTES.md has the known cases.
+quarter of its repetitions got ten times slower.
+
+## Coarse clocks
+State your clock's tick with `--tick`, written as a timing is, such as `--tick 15.6`. If the files'
+clocks differ, give the longer tick. Give 0 if the numbers are exact, such as counts of instructions.
+
+A benchmark that would be "unchanged" is "coarse clock" if the tick is more than the size threshold
+of its middle timing. That's the middle of both files' timings together, or the longer if there are
+two. A clock that the timings show to be coarse stays so, however short a tick you state.
+
+**Without `--tick` the clock is only guessed, and a coarse one can be missed.** These can pass as
+"unchanged":
+- Ticks that were rounded, as a 15.6 ms clock's are to `31 32 46 47`.
+- A coarse clock in only one file, as in `2 2 1 2` against `1.98 2.01 2.02 1.99`.
 
 ## How much it can count
 There's no limit on timings, but exact counting grows with about the fifth power of their number. One

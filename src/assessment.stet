@@ -1,10 +1,12 @@
 // Everything that's concluded about each benchmark, and what that means for the build.
-import ./change { Thresholds, passes_evidence, passes_size }
+import ./change { MinShift, Thresholds, passes_evidence, passes_size }
 import ./distribution { go_counted_truly }
 import ./divisions { ways }
 import ./drift { Drift }
 import ./evidence { Evidence, values }
-import ./input { Benchmark }
+import ./input { Benchmark, Reading }
+import ./pool { is_middle }
+import ./resolution { is_too_long }
 import ./shift { Shift, typical_shift }
 import ./verdict { Findings, Verdict, decide, verdict_for }
 
@@ -23,18 +25,29 @@ pub fn Comparison.has_drift(self) -> Bool {
 // There's no comparison if only one of the files has the benchmark.
 pub data Assessment { benchmark: Benchmark, comparison: Comparison? }
 
-pub fn assess(benchmark: Benchmark, thresholds: Thresholds) -> Assessment {
+// For all that the user has said, the clock may have hidden a slowdown.
+pub spec fn clock_is_in_doubt(benchmark: Benchmark, shift: MinShift, tick: Reading?) -> Bool {
+  timings = values(benchmark.before) + values(benchmark.after)
+  stated = benchmark.number_of(tick) else return false
+  any middle in timings {
+    is_middle(middle, timings) and is_too_long(stated, middle, shift)
+  }
+}
+
+pub fn assess(benchmark: Benchmark, thresholds: Thresholds, tick: Reading?) -> Assessment {
   claim if succeeds { result.benchmark == benchmark }
 
   // **The verdict and the p-value follow from the timings,** by the rules in `verdict_for`.
+  spec stated = benchmark.number_of(tick)
   claim if succeeds and go_counted_truly() and result.comparison is some(comparison) {
-    comparison.verdict == verdict_for(benchmark.before, benchmark.after, thresholds)
+    comparison.verdict == verdict_for(benchmark.before, benchmark.after, thresholds, stated)
       and comparison.evidence.is_about(values(benchmark.before), values(benchmark.after))
   }
 
   // **Mirrored verdicts.** So the swapped benchmark, by the claim above, gets the opposite one.
   claim if succeeds and go_counted_truly() and result.comparison is some(comparison) {
-    verdict_for(benchmark.after, benchmark.before, thresholds) == comparison.verdict.mirrored()
+    verdict_for(benchmark.after, benchmark.before, thresholds, stated)
+      == comparison.verdict.mirrored()
   }
 
   // The rest holds whatever Go answers.
@@ -53,6 +66,7 @@ pub fn assess(benchmark: Benchmark, thresholds: Thresholds) -> Assessment {
   claim if succeeds and result.comparison?.verdict == :unchanged {
     not passes_size(benchmark.before, benchmark.after, thresholds.min_shift)
       and not passes_size(benchmark.after, benchmark.before, thresholds.min_shift)
+      and not clock_is_in_doubt(benchmark, thresholds.min_shift, tick)
   }
 
   // The evidence that's reported comes from counts that were checked for these very samples.
@@ -69,8 +83,8 @@ pub fn assess(benchmark: Benchmark, thresholds: Thresholds) -> Assessment {
   after = benchmark.after
   if before.is_empty() or after.is_empty() { return Assessment { benchmark, comparison: none } }
 
-  proof verdict.the_rules_are_mirrored(before, after, thresholds)
-  findings = Findings.of(before, after, thresholds.min_shift)
+  proof verdict.the_rules_are_mirrored(before, after, thresholds, stated)
+  findings = Findings.of(before, after, thresholds.min_shift, benchmark.in_own_unit(tick))
   comparison = Comparison {
     verdict: decide(before, after, findings, thresholds),
     evidence: findings.direct,

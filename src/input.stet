@@ -4,12 +4,12 @@ import ./evidence { Timing, values }
 import ./file_format { Number, lines_of, number_in, numbers_for }
 
 // A timing exactly as it was written: `digits` divided by 10 to the power `places`.
-type Reading { digits: Nat, places: Int }
+pub type Reading { digits: Nat, pub readonly places: Int }
 
 // The timings in one file, by benchmark, in the order that they were taken.
 pub type Run { readings: Map<Text, List<Reading>> }
 
-spec fn Reading.number(self) -> Number { Number { digits: @digits.value(), places: @places } }
+pub spec fn Reading.number(self) -> Number { Number { digits: @digits.value(), places: @places } }
 
 spec fn as_numbers(readings: [Reading]) -> [Number] { readings.map(reading => reading.number()) }
 
@@ -56,6 +56,15 @@ fn parse_reading(word: Str) -> Reading? {
   fraction = after_point else ""
   digits = try Nat.parse_decimal(whole + fraction, word.size)
   Reading { digits, places: fraction.size - exponent }
+}
+
+pub Reading is Shown {
+  fn text(self) -> Text { "{@digits}e{-@places}" }
+}
+
+pub Reading is FromText {
+  misfit = "must be a timing such as 12.5"
+  fn read(text: Str) -> Reading? { parse_reading(text) }
 }
 
 // This includes numbers that can't be timings, such as -1.
@@ -137,7 +146,7 @@ fn Run.readings_of(self, name: Text) -> List<Reading> {
   if @readings.get(name) is some(found) { found } else { [] }
 }
 
-fn Reading.scaled(self, places: Int) -> Timing {
+pub fn Reading.scaled(self, places: Int) -> Timing {
   claim result.value() == @number().scaled(places)
 
   @digits.mul(Nat.from_u64(10).pow(places - @places))
@@ -154,6 +163,19 @@ fn Benchmark.of(name: Text, before: [Reading], after: [Reading]) -> Benchmark {
     before: before.map(reading => reading.scaled(places)),
     after: after.map(reading => reading.scaled(places)),
   }
+}
+
+pub spec fn Benchmark.number_of(self, reading: Reading?) -> Number? {
+  written = (try reading).number()
+  Number { ..written, places: written.places - @places }
+}
+
+// Converts a time from the files' unit to the benchmark's, where it may still have a fraction.
+pub fn Benchmark.in_own_unit(self, reading: Reading?) -> Reading? {
+  claim result?.number() == @number_of(reading)
+
+  written = try reading
+  Reading { ..written, places: written.places - @places }
 }
 
 fn names_in(before: Run, after: Run) -> List<Text> {

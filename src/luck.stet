@@ -2,12 +2,18 @@
 import ./change { Alpha, Thresholds, passes_rank_test }
 import ./divisions { count_far, totals_of }
 import ./evidence { Timing, values }
+import ./file_format { Number }
 import ./textbook { divisions_of, lead_of, ranks_of }
 import ./verdict { verdict_for }
 
 // An alarm is a verdict of slower or faster, and there's none without the evidence.
-pub proof fn alarms_take_evidence(before: [Timing], after: [Timing], thresholds: Thresholds) {
-  claim if verdict_for(before, after, thresholds) is :slower | :faster {
+pub proof fn alarms_take_evidence(
+  before: [Timing],
+  after: [Timing],
+  thresholds: Thresholds,
+  tick: Number?,
+) {
+  claim if verdict_for(before, after, thresholds, tick) is :slower | :faster {
     passes_rank_test(values(before), values(after), thresholds.alpha)
   }
 }

@@ -4,11 +4,11 @@
 import cli
 import io
 import ./arrangements { Arrangements }
-import ./assessment { Assessment, assess, exit_code }
+import ./assessment { Assessment, assess, clock_is_in_doubt, exit_code }
 import ./change { Alpha, MinShift, Thresholds }
 import ./distribution { Distribution, go_counted_truly }
 import ./evidence { values }
-import ./input { Benchmark, Run }
+import ./input { Benchmark, Reading, Run }
 import ./report
 import ./verdict { verdict_for }
 
@@ -20,11 +20,16 @@ data Options {
   after: cli.File,
   alpha: Alpha = 0.05,      // the evidence threshold: the largest p-value that counts
   min_shift: MinShift = 5,  // the size threshold: the smallest shift that counts
+  tick: Reading?,           // the clock's tick, in the timings' unit, or 0 if they're exact
   counts: Bool,             // also print the exact counts behind each p-value
 }
 
 Options is cli.Cli {
-  before as "BEFORE", after as "AFTER", alpha as "--alpha P", min_shift as "--min-shift PERCENT"
+  before as "BEFORE",
+  after as "AFTER",
+  alpha as "--alpha P",
+  min_shift as "--min-shift PERCENT",
+  tick as "--tick T"
 }
 
 type Failure { message: LogLine }
@@ -50,31 +55,46 @@ fn warn_if_large(benchmark: Benchmark) {
   )
 }
 
+// No tick has a say in this.
 spec fn slowed_down(benchmark: Benchmark, thresholds: Thresholds) -> Bool {
   benchmark.before.size > 0
     and benchmark.after.size > 0
-    and verdict_for(benchmark.before, benchmark.after, thresholds) == :slower
+    and verdict_for(benchmark.before, benchmark.after, thresholds, none) == :slower
 }
 
-spec fn follows_the_rules(assessment: Assessment, thresholds: Thresholds) -> Bool {
+spec fn follows_the_rules(assessment: Assessment, thresholds: Thresholds, tick: Reading?) -> Bool {
   before = assessment.benchmark.before
   after = assessment.benchmark.after
+  stated = assessment.benchmark.number_of(tick)
   comparison = assessment.comparison else return before.size == 0 or after.size == 0
   before.size > 0
     and after.size > 0
-    and comparison.verdict == verdict_for(before, after, thresholds)
+    and comparison.verdict == verdict_for(before, after, thresholds, stated)
     and comparison.evidence.is_about(values(before), values(after))
 }
 
-fn assess_each(benchmarks: [Benchmark], thresholds: Thresholds) -> List<Assessment> {
+spec fn gives_false_comfort(assessment: Assessment, shift: MinShift, tick: Reading?) -> Bool {
+  assessment.comparison?.verdict == :unchanged
+    and clock_is_in_doubt(assessment.benchmark, shift, tick)
+}
+
+fn assess_each(
+  benchmarks: [Benchmark],
+  thresholds: Thresholds,
+  tick: Reading?,
+) -> List<Assessment> {
   claim if succeeds { result.map(one => one.benchmark) == benchmarks }
   claim if succeeds and go_counted_truly() {
-    every one in result { follows_the_rules(one, thresholds) }
+    every one in result { follows_the_rules(one, thresholds, tick) }
+  }
+
+  claim if succeeds {
+    every one in result { not gives_false_comfort(one, thresholds.min_shift, tick) }
   }
 
   benchmarks.map(benchmark => {
     warn_if_large(benchmark)
-    assess(benchmark, thresholds) catch e {
+    assess(benchmark, thresholds, tick) catch e {
       fail Failure {
         message: match e {
           distribution.Miscounted(_) => "{benchmark.name}: the arrangement counts don't add up"
@@ -102,11 +122,18 @@ fn run(options: Options) -> u8 {
     }
   }
 
-  // Its verdicts go by the thresholds that the user gave.
+  // Its verdicts go by the thresholds and the tick that the user gave.
   spec wanted = Thresholds { alpha: options.alpha, min_shift: options.min_shift }
   claim before report.render(assessments, _, _) {
     if go_counted_truly() {
-      every one in assessments { follows_the_rules(one, wanted) }
+      every one in assessments { follows_the_rules(one, wanted, options.tick) }
+    }
+  }
+
+  // **A clock that's in doubt never gives "unchanged",** whatever Go answers.
+  claim before report.render(assessments, _, _) {
+    every one in assessments {
+      not gives_false_comfort(one, options.min_shift, options.tick)
     }
   }
 
@@ -119,7 +146,7 @@ fn run(options: Options) -> u8 {
 
   thresholds = Thresholds { alpha: options.alpha, min_shift: options.min_shift }
   benchmarks = input.pair_up(read_run(options.before), read_run(options.after))
-  assessments = assess_each(benchmarks, thresholds)
+  assessments = assess_each(benchmarks, thresholds, options.tick)
   io.write_stdout(report.render(assessments, options.alpha, options.counts)) catch e {
     fail Failure { message: "the report is incomplete: {e}" }
   }

@@ -237,3 +237,117 @@ test "no tick that could hide a slowdown passes, in any unit" (
     }
   })
 }
+
+test "a tick of 0 means that the numbers are exact" with scenarios {
+  before = """
+    hash 2 2 2 2
+    steps 48211 48211 48211 48211
+    """
+  after = """
+    hash 2 2 2 2
+    steps 48211 48211 48211 48211
+    """
+  printed = """
+    benchmark  runs  before  after  shift  p  drift    verdict
+    hash        4+4       2      2   none  1  too few  unchanged
+    steps       4+4   48211  48211   none  1  too few  unchanged
+
+    2 benchmarks: 0 slower, 0 unsettled
+    """
+  with_files(before, after, () => {
+    expect run_command("--tick 0 before after") == reported(0, printed)
+  })
+}
+
+test "a tick may be exactly the size threshold of the longer middle timing" with scenarios {
+  before = """
+    at 30 30 30 30
+    below 29 29 29 30
+    split 30 30 30 30
+    """
+  after = """
+    at 30 30 30 30
+    below 29 30 29 30
+    split 29 29 29 29
+    """
+  printed = """
+    benchmark  runs  before  after         shift       p  drift    verdict
+    at          4+4      30     30          none       1  too few  unchanged
+    below       4+4      29   29.5          none       1  too few  coarse clock
+    split       4+4      30     29  3.44% faster  0.0286  too few  unchanged
+
+    below: the clock is too coarse to rule out a change. Time more work in each repetition.
+
+    3 benchmarks: 0 slower, 1 unsettled
+    """
+  with_files(before, after, () => {
+    expect run_command("--tick 15e-1 before after") == reported(3, printed)
+  })
+}
+
+test "a tick is read exactly, and doesn't excuse a clock that's seen to be coarse" with scenarios {
+  before = """
+    at 30 30 30 30
+    long 31 31 31 31
+    lookup 200 200 300 200 200 200 200 200 200 200
+    """
+  after = """
+    at 30 30 30 30
+    long 31 31 31 31
+    lookup 200 200 200 200 200 200 300 200 200 200
+    """
+  printed = """
+    benchmark   runs  before  after  shift  p  drift    verdict
+    at           4+4      30     30   none  1  too few  coarse clock
+    long         4+4      31     31   none  1  too few  unchanged
+    lookup     10+10     200    200   none  1  no       coarse clock
+
+    at: the clock is too coarse to rule out a change. Time more work in each repetition.
+    lookup: the clock is too coarse to rule out a change. Time more work in each repetition.
+
+    3 benchmarks: 0 slower, 2 unsettled
+    """
+  with_files(before, after, () => {
+    expect run_command("--tick 3.0000000000000000001 --min-shift 10 before after")
+      == reported(3, printed)
+  })
+}
+
+test "a long tick leaves the other verdicts alone" with scenarios {
+  before = """
+    down 3 3 3 3
+    few 2 2
+    up 2 2 2 2
+    """
+  after = """
+    down 2 2 2 2
+    few 2 2
+    up 3 3 3 3
+    """
+  printed = """
+    benchmark  runs  before  after          shift       p  drift    verdict
+    down        4+4       3      2  50.00% faster  0.0286  too few  faster
+    few         2+2       2      2           none       1  too few  needs more
+    up          4+4       2      3  50.00% slower  0.0286  too few  SLOWER
+
+    few: a change can't be shown or ruled out. Try 4 repetitions on each side.
+
+    3 benchmarks: 1 slower, 1 unsettled
+    """
+  with_files(before, after, () => {
+    expect run_command("--tick 1 before after") == reported(1, printed)
+  })
+}
+
+test "a tick that isn't a timing is refused" with scenarios {
+  with_files("hash 2 2 2 2\n", "hash 2 2 2 2\n", () => {
+    for value in [" 1ms", " -1", " +1", " inf", " 1,5", " 1e1000", " .", "="] {
+      expect run_command("--tick{value} before after")
+        == refusal("--tick must be a timing such as 12.5 (see --help)")
+    }
+  })
+}
+
+test "--help gives --tick" with scenarios {
+  with_files(steady, steady, () => { expect run_command("--help").stdout.contains("--tick T ") })
+}

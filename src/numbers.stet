@@ -2,7 +2,7 @@
 import big { Nat }
 import ./evidence { Evidence, Timing }
 
-fn power_of_ten(exponent: Int) -> Nat { Nat.from_u64(10).pow(exponent) }
+pub fn power_of_ten(exponent: Int) -> Nat { Nat.from_u64(10).pow(exponent) }
 
 fn divide(dividend: Nat, divisor: Nat, rounding: Round) -> Nat {
   quotient = dividend.to_integer().div_rounded(divisor.to_integer(), rounding)

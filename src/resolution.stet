@@ -3,6 +3,9 @@
 import big { Nat }
 import ./change { MinShift, hundred_percent, times }
 import ./evidence { Timing, values }
+import ./file_format { Number }
+import ./input { Reading }
+import ./numbers { power_of_ten }
 import ./pool { Pool, is_middle }
 
 pub type Resolution =
@@ -33,12 +36,20 @@ spec fn shows_ticks(pool: [Int], error: Int, threshold: Int) -> Bool {
   has_ties and has_wide_gaps and has_no_others
 }
 
-pub spec fn resolution_of(pool: [Int], shift: MinShift) -> Resolution {
+// The tick is more than the size threshold of the timing.
+pub spec fn is_too_long(tick: Number, timing: Int, shift: MinShift) -> Bool {
+  places = max(tick.places, 0)
+  tick.scaled(places) * 10_000 > timing * big.power(10, places) * shift.units
+}
+
+// `tick` is the one that the user stated, if any, in the unit of the timings.
+pub spec fn resolution_of(pool: [Int], shift: MinShift, tick: Number?) -> Resolution {
   opaque
   if 2 * pool.count_of(0) > pool.size { return :reads_zero }
   is_coarse = any middle in pool {
     threshold = middle * shift.units / 10_000
-    is_middle(middle, pool) and shows_ticks(pool, threshold / 50, threshold)
+    is_stated = tick is some(stated) and is_too_long(stated, middle, shift)
+    is_middle(middle, pool) and (is_stated or shows_ticks(pool, threshold / 50, threshold))
   }
 
   if is_coarse { :coarse } else { :fine }
@@ -68,26 +79,45 @@ fn finds_ticks(pool: Pool, error: Nat, threshold: Nat) -> Bool {
     and timings.all(low => count_within(pool, low, error) == count_within(pool, low, threshold))
 }
 
-pub fn Resolution.of(before: [Timing], after: [Timing], shift: MinShift) -> Resolution {
+fn could_hide_shift(tick: Reading, timing: Timing, shift: MinShift) -> Bool {
+  claim result == is_too_long(tick.number(), timing.value(), shift)
+
+  places = max(tick.places, 0)
+  limit = times(timing.mul(power_of_ten(places)), u64(shift.units))
+  times(tick.scaled(places), hundred_percent).compare(limit) > 0
+}
+
+pub fn Resolution.of(
+  before: [Timing],
+  after: [Timing],
+  shift: MinShift,
+  tick: Reading?,
+) -> Resolution {
   require not before.is_empty(), not after.is_empty()
 
-  claim result == resolution_of(values(before) + values(after), shift)
+  claim result == resolution_of(values(before) + values(after), shift, tick?.number())
 
   pool = Pool.of(before + after)
-  proof order_is_ignored(values(pool.timings), values(before) + values(after), shift)
+  proof order_is_ignored(
+    values(pool.timings),
+    values(before) + values(after),
+    shift,
+    tick?.number(),
+  )
 
   middle = pool.middle()
   if middle.is_zero() { return :reads_zero }
+  if tick is some(stated) and could_hide_shift(stated, middle, shift) { return :coarse }
 
   threshold = divided(times(middle, u64(shift.units)), hundred_percent)
   if finds_ticks(pool, divided(threshold, error_divisor), threshold) { :coarse } else { :fine }
 }
 
 // The clock is the same, whichever side its timings are on.
-pub proof fn order_is_ignored(pool: [Int], other: [Int], shift: MinShift) {
+pub proof fn order_is_ignored(pool: [Int], other: [Int], shift: MinShift, tick: Number?) {
   require is_permutation(pool, other)
 
-  claim resolution_of(pool, shift) == resolution_of(other, shift)
+  claim resolution_of(pool, shift, tick) == resolution_of(other, shift, tick)
 
   prove every middle in pool {
     threshold = middle * shift.units / 10_000

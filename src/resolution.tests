@@ -2,7 +2,7 @@ import random
 import ./helpers { Ticks, numbers, timings }
 
 fn resolution(before: [Int], after: [Int]) -> Resolution {
-  Resolution.of(timings(before), timings(after), 5)
+  Resolution.of(timings(before), timings(after), 5, none)
 }
 
 expect resolution([19, 19, 20], [19, 20, 19]) == :coarse

@@ -6,6 +6,8 @@ import ./change {
 }
 import ./distribution { go_counted_truly }
 import ./evidence { Evidence, Timing, values }
+import ./file_format { Number }
+import ./input { Reading }
 import ./resolution { Resolution, resolution_of }
 import ./textbook { all_count, lead_of }
 
@@ -32,20 +34,25 @@ pub spec fn growth_is_ruled_out(from: [Timing], to: [Timing], thresholds: Thresh
     and not passes_size(from, to, thresholds.min_shift)
 }
 
-// The rules of a verdict, in terms of nothing but the timings and the thresholds.
-pub spec fn verdict_for(before: [Timing], after: [Timing], thresholds: Thresholds) -> Verdict {
+// The rules of a verdict, in terms of nothing but the timings, the thresholds and any stated tick.
+pub spec fn verdict_for(
+  before: [Timing],
+  after: [Timing],
+  thresholds: Thresholds,
+  tick: Number?,
+) -> Verdict {
   is_proven = passes_rank_test(values(before), values(after), thresholds.alpha)
   if is_proven and passes_size(before, after, thresholds.min_shift) { return :slower }
   if is_proven and passes_size(after, before, thresholds.min_shift) { return :faster }
 
-  clock = resolution_of(values(before) + values(after), thresholds.min_shift)
+  clock = resolution_of(values(before) + values(after), thresholds.min_shift, tick)
   is_bounded = growth_is_ruled_out(before, after, thresholds)
     and growth_is_ruled_out(after, before, thresholds)
   if is_bounded and clock == :fine { return :unchanged }
   if is_bounded or clock == :reads_zero { :too_coarse } else { :needs_more }
 }
 
-// The three exact tests behind a verdict, and what the timings show of their clock.
+// The three exact tests behind a verdict, and what's known of the clock.
 pub data Findings {
   direct: Evidence,
   against_slowdown: Evidence,
@@ -53,11 +60,17 @@ pub data Findings {
   resolution: Resolution,
 }
 
-pub spec fn Findings.are_about(self, before: [Timing], after: [Timing], shift: MinShift) -> Bool {
+pub spec fn Findings.are_about(
+  self,
+  before: [Timing],
+  after: [Timing],
+  shift: MinShift,
+  tick: Number?,
+) -> Bool {
   @direct.is_about(values(before), values(after))
     and @against_slowdown.is_about(grown_by(before, shift.units), grown_by(after, 0))
     and @against_speedup.is_about(grown_by(after, shift.units), grown_by(before, 0))
-    and @resolution == resolution_of(values(before) + values(after), shift)
+    and @resolution == resolution_of(values(before) + values(after), shift, tick)
 }
 
 // Tests `to` against what `from` would be after growing by the size threshold. A significant
@@ -72,14 +85,16 @@ fn weigh_against_growth(from: [Timing], to: [Timing], shift: MinShift) -> Eviden
   Evidence.of(grown, seen)
 }
 
-pub fn Findings.of(before: [Timing], after: [Timing], shift: MinShift) -> Findings {
-  claim if succeeds and go_counted_truly() { result.are_about(before, after, shift) }
+pub fn Findings.of(before: [Timing], after: [Timing], shift: MinShift, tick: Reading?) -> Findings {
+  claim if succeeds and go_counted_truly() {
+    result.are_about(before, after, shift, tick?.number())
+  }
 
   Findings {
     direct: Evidence.of(before, after),
     against_slowdown: weigh_against_growth(before, after, shift),
     against_speedup: weigh_against_growth(after, before, shift),
-    resolution: Resolution.of(before, after, shift),
+    resolution: Resolution.of(before, after, shift, tick),
   }
 }
 
@@ -110,8 +125,10 @@ pub fn decide(
       and not passes_size(after, before, thresholds.min_shift)
   }
 
-  claim if findings.are_about(before, after, thresholds.min_shift) {
-    result == verdict_for(before, after, thresholds)
+  claim every tick: Number? {
+    if findings.are_about(before, after, thresholds.min_shift, tick) {
+      result == verdict_for(before, after, thresholds, tick)
+    }
   }
 
   match change.detect(before, after, findings.direct, thresholds) {
@@ -138,8 +155,9 @@ pub proof fn unchanged_takes_enough_data(
   before: [Timing],
   after: [Timing],
   thresholds: Thresholds,
+  tick: Number?,
 ) {
-  require verdict_for(before, after, thresholds) == :unchanged
+  require verdict_for(before, after, thresholds, tick) == :unchanged
 
   claim all_count(values(before), values(after)) * thresholds.alpha.units >= 1_000_000_000
   claim thresholds.min_shift > 0
@@ -151,19 +169,43 @@ pub proof fn unchanged_takes_enough_data(
   textbook.swapping_negates_the_lead(grown_by(before, 0), grown_by(after, 0))
 }
 
+// **A tick never changes which benchmarks are slower or faster,** or need more repetitions. Nor
+// does a short one excuse a clock that the timings show to be coarse.
+pub proof fn a_tick_keeps_other_verdicts(
+  before: [Timing],
+  after: [Timing],
+  thresholds: Thresholds,
+  tick: Number,
+) {
+  spec guessed = verdict_for(before, after, thresholds, none)
+  spec stated = verdict_for(before, after, thresholds, tick)
+  claim every kept in [Verdict.slower, :faster, :needs_more] {
+    (stated == kept) == (guessed == kept)
+  }
+
+  claim if guessed == :too_coarse { stated == :too_coarse }
+}
+
 pub spec fn Verdict.mirrored(self) -> Verdict {
   if self == :slower { :faster } else if self == :faster { :slower } else { self }
 }
 
 // **Mirrored verdicts.**
-pub proof fn the_rules_are_mirrored(before: [Timing], after: [Timing], thresholds: Thresholds) {
-  claim verdict_for(after, before, thresholds) == verdict_for(before, after, thresholds).mirrored()
+pub proof fn the_rules_are_mirrored(
+  before: [Timing],
+  after: [Timing],
+  thresholds: Thresholds,
+  tick: Number?,
+) {
+  claim verdict_for(after, before, thresholds, tick)
+    == verdict_for(before, after, thresholds, tick).mirrored()
 
   textbook.swapping_keeps_the_p_value(values(before), values(after))
   resolution.order_is_ignored(
     values(before) + values(after),
     values(after) + values(before),
     thresholds.min_shift,
+    tick,
   )
   change.growth_goes_one_way(before, after, thresholds.min_shift)
 }

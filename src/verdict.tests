@@ -1,8 +1,14 @@
 import ./change { Alpha }
-import ./helpers { Ticks, numbers, timings }
+import ./helpers { Tick, Ticks, numbers, timings }
 
-fn verdict(before: [Int], after: [Int], alpha: Alpha = 0.05, min_shift: MinShift = 5) -> Verdict {
-  findings = Findings.of(timings(before), timings(after), min_shift)
+fn verdict(
+  before: [Int],
+  after: [Int],
+  alpha: Alpha = 0.05,
+  min_shift: MinShift = 5,
+  tick: Reading? = none,
+) -> Verdict {
+  findings = Findings.of(timings(before), timings(after), min_shift, tick)
   decide(timings(before), timings(after), findings, Thresholds { alpha, min_shift })
 }
 
@@ -48,13 +54,16 @@ test "swapping the sides mirrors the verdict, with the real counts" (
   old_ticks: Ticks,
   new_ticks: Ticks,
   is_offset: Bool,
+  stated: Tick?,
 ) {
   offset = if is_offset { 40 } else { 0 }
   before = numbers(old_ticks).map(tick => tick + offset)
   after = numbers(new_ticks).map(tick => tick + offset)
-  expect verdict(after, before, alpha: 0.3) == match verdict(before, after, alpha: 0.3) {
-    :slower => Verdict.faster
-    :faster => :slower
-    other => other
-  }
+  tick = if stated is some(length) { Reading.read("{length}") } else { none }
+  expect verdict(after, before, alpha: 0.3, tick: tick)
+    == match verdict(before, after, alpha: 0.3, tick: tick) {
+      :slower => Verdict.faster
+      :faster => :slower
+      other => other
+    }
 }

@@ -36,7 +36,7 @@ def rules_out_growth(before, after):
     return observed < 0 and Fraction(extreme, count) <= ALPHA and not mostly_grew(before, after)
 
 
-def verdict(before, after):
+def verdict(before, after, stated=None):
     _, extreme, count = rank_test(before, after)
     if Fraction(extreme, count) <= ALPHA and mostly_grew(before, after):
         return "SLOWER"
@@ -51,6 +51,8 @@ def verdict(before, after):
         return "needs more"
 
     threshold = middle * (GROWTH - 1)
+    if stated is not None and Fraction(stated) * 100 > threshold:  # Timings are in hundredths.
+        return "coarse clock"
     gaps = [high - low for low, high in itertools.combinations(pool, 2)]
     tick = min((gap for gap in gaps if gap > threshold / 50), default=0)
     return "coarse clock" if 0 in gaps and tick > threshold else "unchanged"
@@ -86,10 +88,10 @@ def ask_for_repetitions(before, after):
     return f"a change can't be shown or ruled out. Try {wanted} repetitions {where}."
 
 
-def report_on(name, before, after):
+def report_on(name, before, after, stated):
     """Returns the cells of the benchmark's row, and its notes, which begin with the counts."""
     _, extreme, count = rank_test(before, after)
-    found = verdict(before, after)
+    found = verdict(before, after, stated)
     notes = [f"{extreme} of {count} arrangements are at least this extreme."]
     if found == "needs more":
         notes.append(ask_for_repetitions(before, after))
@@ -117,18 +119,20 @@ def report_on(name, before, after):
     return cells, [f"{name}: {note}" for note in notes]
 
 
-def check(benchmarks):
+def check(benchmarks, stated):
     for side, path in enumerate(["before", "after"]):
         with open(path, "w") as file:
             for name, sides in benchmarks.items():
                 print(name, *(time / 100 for time in sides[side]), file=file)
 
     command = [os.environ["PROGRAM"], "--alpha", "0.1", "--counts", "before", "after"]
+    if stated is not None:
+        command += ["--tick", stated]
     result = subprocess.run(command, capture_output=True, text=True)
     assert result.returncode == 1, result
     table, notes, summary = result.stdout.split("\n\n")
     rows = [re.split(" {2,}", line) for line in table.splitlines()[1:]]
-    expected = [report_on(name, *benchmarks[name]) for name in sorted(benchmarks)]
+    expected = [report_on(name, *benchmarks[name], stated) for name in sorted(benchmarks)]
     for row, cells in itertools.zip_longest(rows, (cells for cells, _ in expected)):
         assert row == cells, (row, cells)
     wanted_notes = (note for _, lines in expected for note in lines)
@@ -160,7 +164,8 @@ def draw_creeping_run(rng):
 rng = random.Random(1)
 benchmarks = {f"b{number}": draw_benchmark(rng) for number in range(600)}
 benchmarks |= {f"c{number}": [draw_creeping_run(rng), draw_creeping_run(rng)] for number in range(80)}
-forward = check(benchmarks)
-backward = check({name: sides[::-1] for name, sides in benchmarks.items()})
 mirror = {"SLOWER": "faster", "faster": "SLOWER"}
-assert backward == {name: mirror.get(found, found) for name, found in forward.items()}
+for stated in [None, "0", "0.05", "5.0000000000000000001e-2"]:
+    forward = check(benchmarks, stated)
+    backward = check({name: sides[::-1] for name, sides in benchmarks.items()}, stated)
+    assert backward == {name: mirror.get(found, found) for name, found in forward.items()}

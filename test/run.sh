@@ -39,6 +39,11 @@ echo 'a 1000 1001 1002 1001 1000' > five
 expect_exit 0 ticks five
 expect_text unchanged
 
+# A stated tick costs no more, however many places it has.
+expect_exit 0 --tick 1e-999 ticks five
+expect_exit 3 --tick 1e999 ticks five
+expect_text 'coarse clock'
+
 # One timing leaves next to nothing to count. So whatever is on the other side, this only runs out
 # of time if some step grows with the square of its length.
 echo 'a 1' > one
