@@ -351,3 +351,32 @@ test "a tick that isn't a timing is refused" with scenarios {
 test "--help gives --tick" with scenarios {
   with_files(steady, steady, () => { expect run_command("--help").stdout.contains("--tick T ") })
 }
+
+test "timings that are all the same aren't unchanged unless a tick is stated" with scenarios {
+  before = """
+    hash 2 2 2 2
+    idle 0 0 0 0
+    short 5 5
+    steady 100 100 100 100
+    """
+  after = """
+    hash 2 2.0 20e-1 2
+    idle 0 0 0 0
+    short 5 5
+    steady 101 101 101 101
+    """
+  printed = """
+    benchmark  runs  before  after         shift       p  drift    verdict
+    hash        4+4       2      2          none       1  too few  coarse clock
+    idle        4+4       0      0          none       1  too few  coarse clock
+    short       2+2       5      5          none       1  too few  needs more
+    steady      4+4     100    101  1.00% slower  0.0286  too few  unchanged
+
+    hash: every timing is the same, so the clock may be too coarse. State its tick with --tick.
+    idle: the clock is too coarse to rule out a change. Time more work in each repetition.
+    short: a change can't be shown or ruled out. Try 4 repetitions on each side.
+
+    4 benchmarks: 0 slower, 3 unsettled
+    """
+  with_files(before, after, () => { expect run_command("before after") == reported(3, printed) })
+}
