@@ -5,7 +5,7 @@ import ./divisions { ways }
 import ./drift { Drift }
 import ./evidence { Evidence, values }
 import ./input { Benchmark, Reading }
-import ./pool { is_middle }
+import ./pool { are_all_same, is_middle }
 import ./resolution { is_too_long }
 import ./shift { Shift, typical_shift }
 import ./verdict { Findings, Verdict, decide, verdict_for }
@@ -28,7 +28,7 @@ pub data Assessment { benchmark: Benchmark, comparison: Comparison? }
 // For all that the user has said, the clock may have hidden a slowdown.
 pub spec fn clock_is_in_doubt(benchmark: Benchmark, shift: MinShift, tick: Reading?) -> Bool {
   timings = values(benchmark.before) + values(benchmark.after)
-  stated = benchmark.number_of(tick) else return false
+  stated = benchmark.number_of(tick) else return are_all_same(timings)
   any middle in timings {
     is_middle(middle, timings) and is_too_long(stated, middle, shift)
   }

@@ -36,6 +36,12 @@ pub fn Pool.middle(self) -> Timing {
   @timings[@timings.size / 2]
 }
 
+pub spec fn are_all_same(pool: [Int]) -> Bool {
+  every one in pool {
+    every other in pool { one == other }
+  }
+}
+
 pub fn Pool.count_below(self, limit: Timing) -> Int {
   claim result == values(@timings).count(timing => timing < limit.value())
 
