@@ -1,6 +1,10 @@
 # Notes
 
 ## Open questions
+- **Should timings that differ only by rounding errors count as all the same?** They don't, since the
+  owner's rule is for timings that have one value. So without `--tick`, runs of nothing but
+  `0.10000000000002274` and `0.09999999999990905` are "unchanged", where runs of `0.1` aren't. That
+  may break rule 5, but a very steady benchmark on a fine clock can look the same.
 - **Should a stated tick be added to the shift that was seen?** It's only compared with the size
   threshold, as the owner asked. So with `--tick 1`, `30 30 30 30` against `31 31 31 31` is
   "unchanged", though the work may have grown from 30.0 to 31.9, which is over 6%.
@@ -15,7 +19,7 @@
 5. Too little data is never passed off as "unchanged".
 6. A slowdown always fails the build, and no timing or benchmark is silently left out.
 7. A benchmark is never "unchanged" when the tick that I state is more than the size threshold of its
-   middle timing.
+   middle timing, or when I state none and all its timings are the same.
 8. Stating a tick never changes which benchmarks are slower or faster.
 
 ## Other rules
@@ -40,8 +44,8 @@
 - With any tick or none, the clock is guessed to be coarse if most timings are zero, or if some tie
   and the smallest gap between different ones is more than the size threshold of the middle timing.
   A gap of up to a fiftieth of that threshold is taken for a rounding error, and doesn't count.
-  Timings that are all the same, and not zero, are taken at their word. A coarse clock can still
-  show a slowdown or a speedup.
+  A coarse clock can still show a slowdown or a speedup.
+- Timings that are all zero get the advice to time more work, and not to state a tick.
 - The drift check compares a run's first half with its last, using at most 50 timings from each end.
   A run that's too short to check is shown as "too few", and doesn't make the benchmark unsettled.
 - The suggested number of repetitions is twice the smaller side, and at least the fewest that could

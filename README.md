@@ -67,9 +67,11 @@ A benchmark that would be "unchanged" is "coarse clock" if the tick is more than
 of its middle timing. That's the middle of both files' timings together, or the longer if there are
 two. A clock that the timings show to be coarse stays so, however short a tick you state.
 
-**Without `--tick` the clock is only guessed, and a coarse one can be missed.** These can pass as
-"unchanged":
+**Without `--tick` the clock is only guessed, and a coarse one can be missed.** If every timing in
+both files is the same, a benchmark that would be "unchanged" is "coarse clock", and you're asked for
+the tick. But these can pass as "unchanged":
 - Ticks that were rounded, as a 15.6 ms clock's are to `31 32 46 47`.
+- Timings that differ only by a float's error, such as `0.10000000000002274 0.09999999999990905`.
 - A coarse clock in only one file, as in `2 2 1 2` against `1.98 2.01 2.02 1.99`.
 
 ## How much it can count
@@ -92,7 +94,8 @@ could still pass, by a coincidence of about one in two billion, or if they were 
   as the real one.
 - A benchmark is slower, or faster, exactly when that p-value passes the evidence threshold and more
   than half of its pairs of timings grew, or shrank, by the size threshold.
-- Swapping before and after mirrors each verdict.
+- Swapping before and after mirrors each verdict, with any tick or none.
+- Stating a tick never changes which benchmarks are slower, faster or "needs more".
 - Of all the ways to divide any timings, at most alpha are called slower or faster. That's the rate
   of false alarms if your change did nothing and the machine was steady.
 - "Unchanged" takes two tests that pass the evidence threshold: that the new timings fall short of
@@ -105,7 +108,10 @@ could still pass, by a coincidence of about one in two billion, or if they were 
 - A benchmark is only slower if most of its pairs grew by the size threshold, only faster if most
   shrank by it, and never "unchanged" in either case. The same timings on both sides are never slower
   or faster. These proofs stop at the functions that give one benchmark its verdict.
-- If both files are accepted, each benchmark in either is assessed once, with exactly the timings on
+- No benchmark is "unchanged" if the tick that you state is more than the size threshold of its
+  middle timing, or if you state none and all its timings are the same. Reading the tick from the
+  command line is only tested.
+, each benchmark in either is assessed once, with exactly the timings on
   its lines, in order and on the right side.
 - Each benchmark gets one row of the table, with its name, its numbers of timings and, if both files
   have it, its verdict. The proof stops where the rows are handed to a library to be lined up.
@@ -117,5 +123,6 @@ could still pass, by a coincidence of about one in two billion, or if they were 
 - Drift, the shift and the medians that are shown, how a p-value is rounded, the advice and the
   summary. test/model.py compares all of those with a brute-force model, on small benchmarks.
 
-The claims are worded in the terms of src/textbook.stet, src/file_format.stet and `verdict_for` in
-src/verdict.stet, so read those to see exactly what's promised.
+The claims are worded in the terms of src/textbook.stet, src/file_format.stet, `verdict_for` in
+src/verdict.stet and `clock_is_in_doubt` in src/assessment.stet, so read those to see exactly what's
+promised.

@@ -88,6 +88,8 @@ fn verdict_advice(benchmark: Benchmark, comparison: Comparison, alpha: Alpha) ->
     :needs_more => ask_for_repetitions(benchmark.before.size, benchmark.after.size, alpha)
     :too_coarse =>
       "the clock is too coarse to rule out a change. Time more work in each repetition."
+    :needs_tick =>
+      "every timing is the same, so the clock may be too coarse. State its tick with --tick."
   }
 }
 

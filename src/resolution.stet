@@ -6,12 +6,13 @@ import ./evidence { Timing, values }
 import ./file_format { Number }
 import ./input { Reading }
 import ./numbers { power_of_ten }
-import ./pool { Pool, is_middle }
+import ./pool { Pool, are_all_same, is_middle }
 
 pub type Resolution =
   | fine        // or nothing shows otherwise
   | coarse      // a tick is more than the size threshold of the middle timing
   | reads_zero  // most timings are zero
+  | unknown     // no tick was stated, and every timing is the same
 
 // Timings of the same number of ticks needn't be equal, as when they were subtracted as floats.
 // They may differ by the size threshold divided by this.
@@ -46,6 +47,7 @@ pub spec fn is_too_long(tick: Number, timing: Int, shift: MinShift) -> Bool {
 pub spec fn resolution_of(pool: [Int], shift: MinShift, tick: Number?) -> Resolution {
   opaque
   if 2 * pool.count_of(0) > pool.size { return :reads_zero }
+  if tick is none and are_all_same(pool) { return :unknown }
   is_coarse = any middle in pool {
     threshold = middle * shift.units / 10_000
     is_stated = tick is some(stated) and is_too_long(stated, middle, shift)
@@ -107,6 +109,7 @@ pub fn Resolution.of(
 
   middle = pool.middle()
   if middle.is_zero() { return :reads_zero }
+  if tick is none and pool.timings.all(timing => timing.compare(middle) == 0) { return :unknown }
   if tick is some(stated) and could_hide_shift(stated, middle, shift) { return :coarse }
 
   threshold = divided(times(middle, u64(shift.units)), hundred_percent)

@@ -1,8 +1,8 @@
 import random
 import ./helpers { Ticks, numbers, timings }
 
-fn resolution(before: [Int], after: [Int]) -> Resolution {
-  Resolution.of(timings(before), timings(after), 5, none)
+fn resolution(before: [Int], after: [Int], tick: Reading? = none) -> Resolution {
+  Resolution.of(timings(before), timings(after), 5, tick)
 }
 
 expect resolution([19, 19, 20], [19, 20, 19]) == :coarse
@@ -15,8 +15,14 @@ test "outliers that are close together don't hide a coarse clock" {
 
 test "wide gaps with no ties are only noise" { expect resolution([10, 30], [20, 40]) == :fine }
 
-test "identical timings, such as instruction counts, are taken at their word" {
-  expect resolution([7, 7], [7, 7]) == :fine
+test "identical timings, such as instruction counts, are taken at their word only with a tick" {
+  expect resolution([7, 7], [7, 7]) == :unknown
+  expect resolution([7, 7], [7, 7], Reading.read("0")) == :fine
+}
+
+test "one timing that differs, on either side, is enough to guess from" {
+  odd = [700, each(699, 701)]
+  expect resolution(odd, [700, 700]) == :fine and resolution([700, 700], odd) == :fine
 }
 
 test "of two middle timings, the longer is the measure" {
@@ -37,8 +43,19 @@ test "rounding errors don't change what the timings show of their clock" (
   seed: u64,
 ) {
   var rng = random.new(seed)
-  expect resolution(with_errors(before, edit rng), with_errors(after, edit rng))
-    == resolution(numbers(before) + [before[0]], numbers(after) + [after[0]])
+  read_before = with_errors(before, edit rng)
+  read_after = with_errors(after, edit rng)
+  exact = resolution(numbers(before) + [before[0]], numbers(after) + [after[0]])
+
+  // Timings are only all the same if their errors are too.
+  is_split = exact == :unknown and Set.of(read_before + read_after).size > 1
+  expect resolution(read_before, read_after) == if is_split { :fine } else { exact }
+}
+
+test "timings that are only a rounding error apart are coarse once their tick is stated" {
+  read = [999_999, 1_000_001]
+  expect resolution(read, read) == :fine
+  expect resolution(read, read, Reading.read("1e6")) == :coarse
 }
 
 test "a gap is a rounding error if it's within a fiftieth of the size threshold" {

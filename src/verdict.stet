@@ -17,6 +17,7 @@ pub table Verdict | label: Str {
   unchanged       | "unchanged"
   needs_more      | "needs more"
   too_coarse      | "coarse clock"
+  needs_tick      | "coarse clock"
 }
 
 // The timings after growing by `hundredths` of a percent, in ten-thousandths of their unit.
@@ -49,6 +50,7 @@ pub spec fn verdict_for(
   is_bounded = growth_is_ruled_out(before, after, thresholds)
     and growth_is_ruled_out(after, before, thresholds)
   if is_bounded and clock == :fine { return :unchanged }
+  if is_bounded and clock == :unknown { return :needs_tick }
   if is_bounded or clock == :reads_zero { :too_coarse } else { :needs_more }
 }
 
@@ -146,6 +148,7 @@ pub fn decide(
   is_bounded = rules_out_growth(findings.against_slowdown, thresholds)
     and rules_out_growth(findings.against_speedup, thresholds)
   if is_large or not is_bounded { return :needs_more }
+  if findings.resolution == :unknown { return :needs_tick }
   if findings.resolution == :coarse { :too_coarse } else { :unchanged }
 }
 

@@ -50,6 +50,8 @@ def verdict(before, after, stated=None):
     if not (rules_out_growth(before, after) and rules_out_growth(after, before)):
         return "needs more"
 
+    if stated is None and len(set(pool)) == 1:
+        return "coarse clock"
     threshold = middle * (GROWTH - 1)
     if stated is not None and Fraction(stated) * 100 > threshold:  # Timings are in hundredths.
         return "coarse clock"
@@ -95,7 +97,9 @@ def report_on(name, before, after, stated):
     notes = [f"{extreme} of {count} arrangements are at least this extreme."]
     if found == "needs more":
         notes.append(ask_for_repetitions(before, after))
-    if found == "coarse clock":
+    if found == "coarse clock" and stated is None and len(set(before + after)) == 1 and before[0]:
+        notes.append("every timing is the same, so the clock may be too coarse. State its tick with --tick.")
+    elif found == "coarse clock":
         notes.append("the clock is too coarse to rule out a change. Time more work in each repetition.")
 
     drifts = {"before": drift(before), "after": drift(after)}
