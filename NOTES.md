@@ -35,6 +35,7 @@
 - Timings are read exactly, so `1.5` ties with `15e-1`. They may be zero, but have no sign, and an
   exponent is from -999 to 999. A name can't be a number, even `-1` or `1e1000`, and a file with no
   timings is an error.
+- If `--tick` is given twice, only the last value is read.
 - Alpha has up to 9 decimal places, and the size threshold up to 2. With a size threshold of 0,
   nothing is ever "unchanged".
 - Of two middle ratios, the shift is the one nearer to no change, or none if they lie on either side
