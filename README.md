@@ -67,19 +67,24 @@ A benchmark that would be "unchanged" is "coarse clock" if the tick is more than
 of its middle timing. That's the middle of both files' timings together, or the longer if there are
 two. A clock that the timings show to be coarse stays so, however short a tick you state.
 
+A stated tick isn't added to the shift. So with `--tick 1`, `30 30 30 30` against `31 31 31 31` is
+"unchanged", though the work may have grown from 30.0 to 31.9, which is over 6%.
+
 **Without `--tick` the clock is only guessed, and a coarse one can be missed.** If every timing in
 both files is the same, a benchmark that would be "unchanged" is "coarse clock", and you're asked for
 the tick. But these can pass as "unchanged":
 - Ticks that were rounded, as a 15.6 ms clock's are to `31 32 46 47`.
 - Timings that differ only by a float's error, such as `0.10000000000002274 0.09999999999990905`.
+  They don't count as all the same.
 - A coarse clock in only one file, as in `2 2 1 2` against `1.98 2.01 2.02 1.99`.
 
 ## How much it can count
 There's no limit on timings, but exact counting grows with about the fifth power of their number. One
 benchmark with 100 on each side takes a second, 200 take 25 s and 1 GB, and 250 take 70 s and 1.7 GB.
-Ten against 1,000 take half a second. Past 40,000 pairs it warns you first. To cap its memory, set
-STET_FOREIGN_MB, and a count that needs more then crashes with exit code 101. Under about 200 MB, Go
-may not start at all, which is exit code 2.
+Ten against 1,000 take half a second. Counting can take longer than these times: 200 tied timings on
+each side have taken 37 s. Past 40,000 pairs it warns you first. To cap
+its memory, set STET_FOREIGN_MB, and a count that needs more then crashes with exit code 101. Under
+about 200 MB, Go may not start at all, which is exit code 2.
 
 ## What's proved, and what's only tested
 Nothing is proved about the Go that does the counting.
@@ -111,7 +116,7 @@ could still pass, by a coincidence of about one in two billion, or if they were 
 - No benchmark is "unchanged" if the tick that you state is more than the size threshold of its
   middle timing, or if you state none and all its timings are the same. Reading the tick from the
   command line is only tested.
-, each benchmark in either is assessed once, with exactly the timings on
+- If both files are accepted, each benchmark in either is assessed once, with exactly the timings on
   its lines, in order and on the right side.
 - Each benchmark gets one row of the table, with its name, its numbers of timings and, if both files
   have it, its verdict. The proof stops where the rows are handed to a library to be lined up.
