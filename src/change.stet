@@ -10,8 +10,8 @@ pub type MinShift = Percent where it >= 0, "can't be negative"
 
 pub data Thresholds { alpha: Alpha, min_shift: MinShift }
 
-const certainty = 1_000_000_000     // The units of a Probability in 1.
-pub const hundred_percent = 10_000  // The units of a Percent in 100%.
+pub const certainty = 1_000_000_000  // The units of a Probability in 1.
+pub const hundred_percent = 10_000   // The units of a Percent in 100%.
 
 pub type Change = slower | faster
 

@@ -1,6 +1,7 @@
 // Writes exact numbers briefly.
 import big { Nat }
-import ./evidence { Evidence, Timing }
+import ./evidence { Timing }
+import ./p_value { PValue }
 
 pub fn power_of_ten(exponent: Int) -> Nat { Nat.from_u64(10).pow(exponent) }
 
@@ -41,12 +42,12 @@ pub fn median(timings: [Timing], places: Size) -> Text {
 
 // Gives three digits, rounded up so that the evidence never looks stronger than it is. This uses no
 // floats, since a p-value can be smaller than any of them.
-pub fn p_value(evidence: Evidence) -> Text {
+pub fn p_value(p: PValue) -> Text {
   // The p-value is `digits` divided by 10 to the power `places`.
-  var places = evidence.all.decimal().size - evidence.extreme.decimal().size + 2
-  var digits = divide(evidence.extreme.mul(power_of_ten(places)), evidence.all, :down)
+  var places = p.whole.decimal().size - p.part.decimal().size + 2
+  var digits = divide(p.part.mul(power_of_ten(places)), p.whole, :down)
   if digits.decimal().size < 3 { places += 1 }
-  digits = divide(evidence.extreme.mul(power_of_ten(places)), evidence.all, :up)
+  digits = divide(p.part.mul(power_of_ten(places)), p.whole, :up)
 
   if places <= 6 { return trimmed(digits, places) }
   point = digits.decimal().size - 1

@@ -11,7 +11,7 @@ expect median(timings([1_234_565]), 6) == "1.23456" and median(timings([1_234_57
 expect median(timings([123_456_789]), 0) == "123456789"
 
 fn odds(extreme: u64, all: Nat) -> Text {
-  p_value(Evidence { lead: 0, extreme: Nat.from_u64(extreme), all })
+  p_value(PValue { part: Nat.from_u64(extreme), whole: all })
 }
 
 expect odds(70, Nat.from_u64(70)) == "1"

@@ -7,6 +7,7 @@ import ./drift { Drift }
 import ./evidence { Timing }
 import ./input { Benchmark }
 import ./numbers
+import ./p_value { PValue }
 import ./repetitions
 import ./shift { Growth, Shift }
 
@@ -63,7 +64,7 @@ fn row(assessment: Assessment) -> List<Text> {
 
   measured + [
     describe_shift(comparison.shift),
-    numbers.p_value(comparison.evidence),
+    numbers.p_value(PValue.of(comparison.evidence)),
     describe_drift(comparison.drift_before, comparison.drift_after),
     comparison.verdict.label,
   ]
