@@ -5,6 +5,7 @@ import ./divisions { ways }
 import ./drift { Drift }
 import ./evidence { Evidence, values }
 import ./input { Benchmark, Reading }
+import ./p_value { PValue }
 import ./pool { are_all_same, is_middle }
 import ./resolution { is_too_long }
 import ./shift { Shift, typical_shift }
@@ -13,6 +14,7 @@ import ./verdict { Findings, Verdict, decide, verdict_for }
 pub data Comparison {
   verdict: Verdict,
   evidence: Evidence,
+  suite_p: PValue? = none,
   shift: Shift,
   drift_before: Drift,
   drift_after: Drift,

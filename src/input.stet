@@ -121,6 +121,8 @@ pub fn Run.parse(contents: [u8]) -> Run {
 // side is empty if its file didn't have the benchmark.
 pub data Benchmark { name: Text, places: Size, before: List<Timing>, after: List<Timing> }
 
+pub fn Benchmark.is_in_both(self) -> Bool { not @before.is_empty() and not @after.is_empty() }
+
 // The timings are exactly these numbers, all in the benchmark's unit.
 pub spec fn Benchmark.holds(self, before: [Number], after: [Number]) -> Bool {
   (before + after).all(number => number.places <= @places)

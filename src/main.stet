@@ -10,6 +10,7 @@ import ./distribution { Distribution, go_counted_truly }
 import ./evidence { values }
 import ./input { Benchmark, Reading, Run }
 import ./report
+import ./suite
 import ./verdict { verdict_for }
 
 // Decides which benchmarks really slowed down. Each line of BEFORE and AFTER is a benchmark's name
@@ -21,6 +22,7 @@ data Options {
   alpha: Alpha = 0.05,      // the evidence threshold: the largest p-value that counts
   min_shift: MinShift = 5,  // the size threshold: the smallest shift that counts
   tick: Reading?,           // the clock's tick, in the timings' unit, or 0 if they're exact
+  suite: Bool,              // make alpha a threshold for all the benchmarks together
   counts: Bool,             // also print the exact counts behind each p-value
 }
 
@@ -105,6 +107,11 @@ fn assess_each(
   })
 }
 
+// Returns none if each benchmark is to be judged alone.
+fn size_of_suite(benchmarks: [Benchmark], options: Options) -> Size? {
+  if options.suite { benchmarks.count(one => one.is_in_both()) } else { none }
+}
+
 fn run(options: Options) -> u8 {
   // Each side is what its own file says.
   claim before input.pair_up(before, after) {
@@ -114,7 +121,7 @@ fn run(options: Options) -> u8 {
   // **Nothing is left out.** What's printed is a report on all of those benchmarks.
   claim if succeeds {
     any input.pair_up(_, _) returned benchmarks {
-      any report.render(assessments, _, _) returned text {
+      any report.render(assessments, _, _, _) returned text {
         assessments.map(one => one.benchmark) == benchmarks
           and io.printed() == text.bytes
           and result == exit_code(assessments)
@@ -124,14 +131,14 @@ fn run(options: Options) -> u8 {
 
   // Its verdicts go by the thresholds and the tick that the user gave.
   spec wanted = Thresholds { alpha: options.alpha, min_shift: options.min_shift }
-  claim before report.render(assessments, _, _) {
+  claim before report.render(assessments, _, _, _) {
     if go_counted_truly() {
       every one in assessments { follows_the_rules(one, wanted, options.tick) }
     }
   }
 
   // **A clock that's in doubt never gives "unchanged",** whatever Go answers.
-  claim before report.render(assessments, _, _) {
+  claim before report.render(assessments, _, _, _) {
     every one in assessments {
       not gives_false_comfort(one, options.min_shift, options.tick)
     }
@@ -146,8 +153,15 @@ fn run(options: Options) -> u8 {
 
   thresholds = Thresholds { alpha: options.alpha, min_shift: options.min_shift }
   benchmarks = input.pair_up(read_run(options.before), read_run(options.after))
-  assessments = assess_each(benchmarks, thresholds, options.tick)
-  io.write_stdout(report.render(assessments, options.alpha, options.counts)) catch e {
+  suite_size = size_of_suite(benchmarks, options)
+  alone = assess_each(benchmarks, thresholds, options.tick)
+  assessments = if suite_size is some(size) {
+    suite.judge(alone, size, options.alpha)
+  } else {
+    alone
+  }
+
+  io.write_stdout(report.render(assessments, options.alpha, suite_size, options.counts)) catch e {
     fail Failure { message: "the report is incomplete: {e}" }
   }
 

@@ -39,16 +39,23 @@ fn median(timings: [Timing], places: Size) -> Text {
 }
 
 // The row has the benchmark's name, its numbers of timings and its verdict.
-spec fn is_row_for(cells: [Text], assessment: Assessment) -> Bool {
+spec fn is_row_for(cells: [Text], assessment: Assessment, is_suite: Bool) -> Bool {
   benchmark = assessment.benchmark
-  cells.size == 8
+  cells.size == (if is_suite { 9 } else { 8 })
     and cells[0] == benchmark.name
     and cells[1] == "{benchmark.before.size}+{benchmark.after.size}"
-    and if assessment.comparison is some(comparison) { cells[7] == comparison.verdict.label }
+    and if assessment.comparison is some(comparison) {
+      cells[cells.size - 1] == comparison.verdict.label
+    }
 }
 
-fn row(assessment: Assessment) -> List<Text> {
-  claim is_row_for(result, assessment)
+fn suite_cells(assessment: Assessment, is_suite: Bool) -> List<Text> {
+  if not is_suite { return [] }
+  if assessment.comparison?.suite_p is some(p) { [numbers.p_value(p)] } else { ["-"] }
+}
+
+fn row(assessment: Assessment, is_suite: Bool) -> List<Text> {
+  claim is_row_for(result, assessment, is_suite)
 
   benchmark = assessment.benchmark
   measured: List<Text> = [
@@ -58,35 +65,45 @@ fn row(assessment: Assessment) -> List<Text> {
     median(benchmark.after, benchmark.places),
   ]
 
-  comparison = assessment.comparison
-    else return measured
-      + ["-", "-", "-", if benchmark.before.is_empty() { "only after" } else { "only before" }]
+  suite_p = suite_cells(assessment, is_suite)
+  comparison = assessment.comparison else {
+    lone = if benchmark.before.is_empty() { "only after" } else { "only before" }
+    return measured + ["-", "-"] + suite_p + ["-", lone]
+  }
 
-  measured + [
-    describe_shift(comparison.shift),
-    numbers.p_value(PValue.of(comparison.evidence)),
-    describe_drift(comparison.drift_before, comparison.drift_after),
-    comparison.verdict.label,
-  ]
+  measured
+    + [describe_shift(comparison.shift), numbers.p_value(PValue.of(comparison.evidence))]
+    + suite_p
+    + [describe_drift(comparison.drift_before, comparison.drift_after), comparison.verdict.label]
 }
 
-fn ask_for_repetitions(before_size: Size, after_size: Size, alpha: Alpha) -> Text {
-  wanted = repetitions.suggested(before_size, after_size, alpha)
-  side = if before_size >= wanted {
+// How many benchmarks share the evidence threshold, and the fewest repetitions that could pass it.
+data Bar { suite_size: Size, fewest: Size }
+
+fn ask_for_repetitions(benchmark: Benchmark, bar: Bar) -> Text {
+  wanted = repetitions.suggested(benchmark.before.size, benchmark.after.size, bar.fewest)
+  side = if benchmark.before.size >= wanted {
     "after the change"
-  } else if after_size >= wanted {
+  } else if benchmark.after.size >= wanted {
     "before the change"
   } else {
     "on each side"
   }
 
-  "a change can't be shown or ruled out. Try {wanted} repetitions {side}."
+  "Try {wanted} repetitions {side}."
 }
 
-fn verdict_advice(benchmark: Benchmark, comparison: Comparison, alpha: Alpha) -> Text? {
+fn may_be_luck(way: Str, benchmark: Benchmark, bar: Bar) -> Text {
+  "it looks {way}, but among {bar.suite_size} benchmarks that may be luck. "
+    + ask_for_repetitions(benchmark, bar)
+}
+
+fn verdict_advice(benchmark: Benchmark, comparison: Comparison, bar: Bar) -> Text? {
   match comparison.verdict {
     :slower | :faster | :unchanged => none
-    :needs_more => ask_for_repetitions(benchmark.before.size, benchmark.after.size, alpha)
+    :maybe_slower => may_be_luck("slower", benchmark, bar)
+    :maybe_faster => may_be_luck("faster", benchmark, bar)
+    :needs_more => "a change can't be shown or ruled out. {ask_for_repetitions(benchmark, bar)}"
     :too_coarse =>
       "the clock is too coarse to rule out a change. Time more work in each repetition."
     :needs_tick =>
@@ -99,10 +116,10 @@ fn drift_advice(drift: Drift, side: Str) -> Text? {
   "the run {side} the change got {describe_shift(shift)} as it went. Repeat it on a steady machine."
 }
 
-fn advice(assessment: Assessment, alpha: Alpha) -> List<Text> {
+fn advice(assessment: Assessment, bar: Bar) -> List<Text> {
   comparison = assessment.comparison else return ["it needs timings in both files."]
   possible = [
-    verdict_advice(assessment.benchmark, comparison, alpha),
+    verdict_advice(assessment.benchmark, comparison, bar),
     drift_advice(comparison.drift_before, "before"),
     drift_advice(comparison.drift_after, "after"),
   ]
@@ -118,23 +135,37 @@ fn exact_counts(comparison: Comparison) -> Text {
 fn summary(assessments: [Assessment]) -> Text {
   slower = assessments.count(one => one.is_slower())
   unsettled = assessments.count(one => not one.is_settled())
-  "{assessments.size.with_noun("benchmark", "benchmarks")}: {slower} slower, {unsettled} unsettled\n"
+  maybe_slower = assessments.count(one => one.comparison?.verdict == :maybe_slower)
+  total = assessments.size.with_noun("benchmark", "benchmarks")
+  aside = if maybe_slower > 0 { " ({maybe_slower} maybe slower)" } else { "" }
+  "{total}: {slower} slower, {unsettled} unsettled{aside}\n"
 }
 
-pub fn render(assessments: [Assessment], alpha: Alpha, shows_counts: Bool) -> Text {
+// There's no `suite_size` if each benchmark was judged alone.
+pub fn render(
+  assessments: [Assessment],
+  alpha: Alpha,
+  suite_size: Size?,
+  shows_counts: Bool,
+) -> Text {
   // **Each benchmark gets its row,** below the heading, and the report begins with that table.
   claim any unicode.format_table(rows, _) returned laid_out {
     result.starts_with(laid_out)
       and rows.size == assessments.size + 1
-      and every at, assessment in assessments { is_row_for(rows[at + 1], assessment) }
+      and every at, assessment in assessments {
+        is_row_for(rows[at + 1], assessment, suite_size is not none)
+      }
   }
 
-  var rows: List<List<Text>> = [
-    ["benchmark", "runs", "before", "after", "shift", "p", "drift", "verdict"],
-  ]
-  for assessment in assessments { rows.push(row(assessment)) }
-  verdicts = unicode.format_table(rows, [:left, :right, :right, :right, :right, :right])
+  is_suite = suite_size is not none
+  var figures: List<Text> = ["runs", "before", "after", "shift", "p"]
+  if is_suite { figures.push("suite p") }
+  var rows: List<List<Text>> = [["benchmark"] + figures + ["drift", "verdict"]]
+  for assessment in assessments { rows.push(row(assessment, is_suite)) }
+  verdicts = unicode.format_table(rows, [:left] + List.filled(figures.size, unicode.Align.right))
 
+  sharing = suite_size else 1
+  bar = Bar { suite_size: sharing, fewest: repetitions.fewest_useful(alpha, sharing) }
   var notes = ""
   for assessment in assessments {
     name = printf.replace_control_chars(assessment.benchmark.name)
@@ -142,7 +173,7 @@ pub fn render(assessments: [Assessment], alpha: Alpha, shows_counts: Bool) -> Te
       notes.add("{name}: {exact_counts(comparison)}\n")
     }
 
-    for text in advice(assessment, alpha) { notes.add("{name}: {text}\n") }
+    for text in advice(assessment, bar) { notes.add("{name}: {text}\n") }
   }
 
   if not notes.is_empty() { notes.add("\n") }

@@ -14,10 +14,21 @@ import ./textbook { all_count, lead_of }
 pub table Verdict | label: Str {
   slower          | "SLOWER"
   faster          | "faster"
+  maybe_slower    | "maybe slower"
+  maybe_faster    | "maybe faster"
   unchanged       | "unchanged"
   needs_more      | "needs more"
   too_coarse      | "coarse clock"
   needs_tick      | "coarse clock"
+}
+
+// What a verdict becomes if its evidence isn't strong enough for the whole suite.
+pub fn Verdict.hedged(self) -> Verdict {
+  match self {
+    :slower => :maybe_slower
+    :faster => :maybe_faster
+    else => self
+  }
 }
 
 // The timings after growing by `hundredths` of a percent, in ten-thousandths of their unit.
@@ -190,7 +201,13 @@ pub proof fn a_tick_keeps_other_verdicts(
 }
 
 pub spec fn Verdict.mirrored(self) -> Verdict {
-  if self == :slower { :faster } else if self == :faster { :slower } else { self }
+  match self {
+    :slower => :faster
+    :faster => :slower
+    :maybe_slower => :maybe_faster
+    :maybe_faster => :maybe_slower
+    else => self
+  }
 }
 
 // **Mirrored verdicts.**
