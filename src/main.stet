@@ -13,6 +13,8 @@ import ./report
 import ./suite
 import ./verdict { verdict_for }
 
+type SuiteSize = Int where 1 <= it <= 1_000_000, "must be from 1 to 1,000,000"
+
 // Decides which benchmarks really slowed down. Each line of BEFORE and AFTER is a benchmark's name
 // and one or more timings. Exits with 1 if any is slower, or else with 3 if any is unsettled, and
 // with 2 after an error.
@@ -23,6 +25,7 @@ data Options {
   min_shift: MinShift = 5,  // the size threshold: the smallest shift that counts
   tick: Reading?,           // the clock's tick, in the timings' unit, or 0 if they're exact
   suite: Bool,              // make alpha a threshold for all the benchmarks together
+  suite_size: SuiteSize?,   // the same, if these files are a part of a suite of M benchmarks
   counts: Bool,             // also print the exact counts behind each p-value
 }
 
@@ -31,7 +34,8 @@ Options is cli.Cli {
   after as "AFTER",
   alpha as "--alpha P",
   min_shift as "--min-shift PERCENT",
-  tick as "--tick T"
+  tick as "--tick T",
+  suite_size as "--suite-size M"
 }
 
 type Failure { message: LogLine }
@@ -109,7 +113,15 @@ fn assess_each(
 
 // Returns none if each benchmark is to be judged alone.
 fn size_of_suite(benchmarks: [Benchmark], options: Options) -> Size? {
-  if options.suite { benchmarks.count(one => one.is_in_both()) } else { none }
+  in_both = benchmarks.count(one => one.is_in_both())
+  stated = options.suite_size else return if options.suite { in_both } else { none }
+  if stated < in_both {
+    fail Failure {
+      message: "--suite-size: must be at least {in_both}, the number of benchmarks that both files have",
+    }
+  }
+
+  stated
 }
 
 fn run(options: Options) -> u8 {

@@ -527,3 +527,93 @@ test "a suite may have no benchmark that both files have" with scenarios {
     expect run_command("--suite before after") == reported(3, printed)
   })
 }
+
+test "a stated suite size sets each suite p, and the repetitions to try" with scenarios {
+  before = """
+    big 100 101 102
+    flat 50 60 55
+    tiny 1000 1001 1002 1003
+    parse 70 71 72 73 74 75 76
+    uneven 100 103 101 104 102 100 103 101 104 102
+    """
+  after = """
+    big 120 121 122
+    flat 52 63 57
+    tiny 1010 1011 1012 1013
+    parse 90 91 92 93 94 95 96
+    uneven 120 121
+    """
+  printed = """
+    benchmark  runs  before   after          shift         p  suite p  drift    verdict
+    big         3+3     101     121  19.80% slower       0.1        1  too few  maybe slower
+    flat        3+3      55      57   4.00% slower       0.7        1  too few  needs more
+    parse       7+7      73      93  27.39% slower  0.000583    0.117  before   SLOWER
+    tiny        4+4  1001.5  1011.5   0.99% slower    0.0286        1  too few  unchanged
+    uneven     10+2     102   120.5  17.64% slower    0.0304        1  too few  maybe slower
+
+    big: it looks slower, but among 200 benchmarks that may be luck. Try 7 repetitions on each side.
+    flat: a change can't be shown or ruled out. Try 7 repetitions on each side.
+    parse: the run before the change got 5.63% slower as it went. Repeat it on a steady machine.
+    uneven: it looks slower, but among 200 benchmarks that may be luck. Try 7 repetitions after the change.
+
+    5 benchmarks: 1 slower, 4 unsettled (2 maybe slower)
+    """
+  with_files(before, after, () => {
+    expect run_command("--suite-size 200 --alpha 0.2 before after") == reported(1, printed)
+  })
+}
+
+test "--suite may be given with its size, and a speedup still passes" with scenarios {
+  before = """
+    a 100 101 102 103
+    b 200 201 202 203
+    quick 300 304 301 305 302 303
+    """
+  after = """
+    a 101 102 103 100
+    b 201 202 203 204
+    quick 200 204 201 205 202 203
+    """
+  printed = """
+    benchmark  runs  before  after          shift        p  suite p  drift    verdict
+    a           4+4   101.5  101.5           none        1        1  too few  unchanged
+    b           4+4   201.5  202.5   0.49% slower    0.458    0.915  too few  unchanged
+    quick       6+6   302.5  202.5  49.26% faster  0.00217   0.0065  too few  faster
+
+    3 benchmarks: 0 slower, 0 unsettled
+    """
+  with_files(before, after, () => {
+    expect run_command("--suite --suite-size 3 before after") == reported(0, printed)
+  })
+}
+
+test "a suite can't be smaller than the benchmarks that both files have" with scenarios {
+  before = "big 100 101 102\nflat 50 60 55\ntiny 1000 1001 1002 1003\ngone 1\n"
+  after = "big 120 121 122\nflat 52 63 57\ntiny 1010 1011 1012 1013\nnew 1\n"
+  with_files(before, after, () => {
+    expect run_command("--suite-size 2 before after")
+      == refusal("--suite-size: must be at least 3, the number of benchmarks that both files have")
+    expect Arrangements.count.calls.is_empty()
+    expect run_command("--suite-size 3 before after") == run_command("--suite before after")
+  })
+}
+
+test "a suite's size is a whole number from 1 to 1,000,000" with scenarios {
+  with_files(steady, slowed, () => {
+    for value in [" 0", " -1", " 1000001", " 99999999999999999999", " 2.5", " ten", "=", ""] {
+      result = run_command("before after --suite-size{value}")
+      expect result.exit_code == 2 and result.stdout == ""
+      expect result.stderr.contains("--suite-size")
+    }
+
+    expect run_command("--suite-size 1 before after").exit_code == 1
+    expect run_command("--suite-size 1000000 before after").stdout
+      .contains("among 1000000 benchmarks that may be luck. Try 14 repetitions on each side.")
+  })
+}
+
+test "--help gives both options for a suite" with scenarios {
+  with_files(steady, steady, () => {
+    expect run_command("--help").stdout.contains(each("--suite ", "--suite-size M "))
+  })
+}
