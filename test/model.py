@@ -12,7 +12,12 @@ from fractions import Fraction
 
 ALPHA = Fraction(1, 10)
 GROWTH = Fraction(105, 100)
-FEWEST = next(size for size in itertools.count(1) if Fraction(2, math.comb(2 * size, size)) <= ALPHA)
+MIRROR = {"SLOWER": "faster", "maybe slower": "maybe faster"}
+MIRROR |= {mirrored: found for found, mirrored in MIRROR.items()}
+
+
+def fewest(threshold):
+    return next(n for n in itertools.count(1) if Fraction(2, math.comb(2 * n, n)) <= threshold)
 
 
 def rank_test(before, after):
@@ -77,26 +82,43 @@ def shift(before, after):
 def drift(run):
     """Returns "too few", "no", or the shift from the start of the run to its end."""
     half = len(run) // 2
-    if half < FEWEST:
+    if half < fewest(ALPHA):
         return "too few"
     early, late = run[:half], run[-half:]
     return shift(early, late) if verdict(early, late) in ("SLOWER", "faster") else "no"
 
 
-def ask_for_repetitions(before, after):
-    wanted = max(2 * min(len(before), len(after)), FEWEST)
+def suite_p_values(benchmarks, suite_size):
+    """Holm's rule, in the owner's words."""
+    p = {name: Fraction(*rank_test(*sides)[1:]) for name, sides in benchmarks.items()}
+    order = sorted(p, key=p.get)
+    products = [p[name] * (suite_size - place) for place, name in enumerate(order)]
+    return {name: min(1, max(products[: place + 1])) for place, name in enumerate(order)}
+
+
+def rounded_up(p):
+    return f"{float(Context(3, ROUND_UP).divide(p.numerator, p.denominator)):g}"
+
+
+def ask_for_repetitions(before, after, suite_size):
+    wanted = max(2 * min(len(before), len(after)), fewest(ALPHA / (suite_size or 1)))
     short = [side for side, run in [("before", before), ("after", after)] if len(run) < wanted]
     where = "on each side" if len(short) == 2 else f"{short[0]} the change"
-    return f"a change can't be shown or ruled out. Try {wanted} repetitions {where}."
+    return f"Try {wanted} repetitions {where}."
 
 
-def report_on(name, before, after, stated):
+def report_on(name, before, after, stated, suite_size, suite_p):
     """Returns the cells of the benchmark's row, and its notes, which begin with the counts."""
     _, extreme, count = rank_test(before, after)
     found = verdict(before, after, stated)
     notes = [f"{extreme} of {count} arrangements are at least this extreme."]
+    ask = ask_for_repetitions(before, after, suite_size)
+    if suite_size and found in ("SLOWER", "faster") and suite_p > ALPHA:
+        way = found.lower()
+        found = f"maybe {way}"
+        notes.append(f"it looks {way}, but among {suite_size} benchmarks that may be luck. {ask}")
     if found == "needs more":
-        notes.append(ask_for_repetitions(before, after))
+        notes.append(f"a change can't be shown or ruled out. {ask}")
     if found == "coarse clock" and stated is None and len(set(before + after)) == 1 and before[0]:
         notes.append("every timing is the same, so the clock may be too coarse. State its tick with --tick.")
     elif found == "coarse clock":
@@ -116,14 +138,16 @@ def report_on(name, before, after, stated):
         f"{statistics.median(before) / 100:g}",
         f"{statistics.median(after) / 100:g}",
         shift(before, after),
-        f"{float(Context(3, ROUND_UP).divide(extreme, count)):g}",
+        rounded_up(Fraction(extreme, count)),
+        *([rounded_up(suite_p)] if suite_size else []),
         "both" if len(drifted) == 2 else drifted[0] if drifted else steady,
         found,
     ]
     return cells, [f"{name}: {note}" for note in notes]
 
 
-def check(benchmarks, stated):
+def check(benchmarks, stated, suite_size=None):
+    """Returns each benchmark's row, by its name."""
     for side, path in enumerate(["before", "after"]):
         with open(path, "w") as file:
             for name, sides in benchmarks.items():
@@ -132,11 +156,17 @@ def check(benchmarks, stated):
     command = [os.environ["PROGRAM"], "--alpha", "0.1", "--counts", "before", "after"]
     if stated is not None:
         command += ["--tick", stated]
+    if suite_size:
+        command += ["--suite"] if suite_size == len(benchmarks) else ["--suite-size", str(suite_size)]
     result = subprocess.run(command, capture_output=True, text=True)
-    assert result.returncode == 1, result
+    assert result.stdout, result
     table, notes, summary = result.stdout.split("\n\n")
     rows = [re.split(" {2,}", line) for line in table.splitlines()[1:]]
-    expected = [report_on(name, *benchmarks[name], stated) for name in sorted(benchmarks)]
+    suite_ps = suite_p_values(benchmarks, suite_size) if suite_size else {}
+    expected = [
+        report_on(name, *benchmarks[name], stated, suite_size, suite_ps.get(name))
+        for name in sorted(benchmarks)
+    ]
     for row, cells in itertools.zip_longest(rows, (cells for cells, _ in expected)):
         assert row == cells, (row, cells)
     wanted_notes = (note for _, lines in expected for note in lines)
@@ -145,11 +175,20 @@ def check(benchmarks, stated):
 
     slower = sum(cells[-1] == "SLOWER" for cells, _ in expected)
     unsettled = sum(len(lines) > 1 for _, lines in expected)
-    assert summary == f"{len(rows)} benchmarks: {slower} slower, {unsettled} unsettled\n", summary
+    maybe = sum(cells[-1] == "maybe slower" for cells, _ in expected)
+    aside = f" ({maybe} maybe slower)" if maybe else ""
+    assert summary == f"{len(rows)} benchmarks: {slower} slower, {unsettled} unsettled{aside}\n", summary
+    assert result.returncode == (1 if slower else 3 if unsettled else 0), result
+    return {row[0]: row for row in rows}
 
-    # The benchmarks have to reach every verdict, and every word in the drift column.
-    assert len({row[-1] for row in rows}) == 5 and len({row[-2] for row in rows}) == 5
-    return {row[0]: row[-1] for row in rows}
+
+def check_both_ways(benchmarks, stated, suite_size=None):
+    forward = check(benchmarks, stated, suite_size)
+    backward = check({name: sides[::-1] for name, sides in benchmarks.items()}, stated, suite_size)
+    for name, row in forward.items():
+        assert backward[name][-1] == MIRROR.get(row[-1], row[-1]), (row, backward[name])
+        assert backward[name][5:-2] == row[5:-2], (row, backward[name])  # p, and any suite p
+    return forward, backward
 
 
 def draw_benchmark(rng):
@@ -168,8 +207,21 @@ def draw_creeping_run(rng):
 rng = random.Random(1)
 benchmarks = {f"b{number}": draw_benchmark(rng) for number in range(600)}
 benchmarks |= {f"c{number}": [draw_creeping_run(rng), draw_creeping_run(rng)] for number in range(80)}
-mirror = {"SLOWER": "faster", "faster": "SLOWER"}
 for stated in [None, "0", "0.05", "5.0000000000000000001e-2"]:
-    forward = check(benchmarks, stated)
-    backward = check({name: sides[::-1] for name, sides in benchmarks.items()}, stated)
-    assert backward == {name: mirror.get(found, found) for name, found in forward.items()}
+    for rows in check_both_ways(benchmarks, stated):
+        # The benchmarks have to reach every verdict, and every word in the drift column.
+        assert len({row[-1] for row in rows.values()}) == 5
+        assert len({row[-2] for row in rows.values()}) == 5
+
+# Runs this short can only pass in a small suite. Each is also judged in two parts.
+reached = set()
+for _ in range(20):
+    names = rng.sample(sorted(benchmarks), rng.randint(4, 12))
+    stated = rng.choice([None, "0.05"])
+    whole, swapped = check_both_ways({name: benchmarks[name] for name in names}, stated, len(names))
+    reached |= {row[-1] for rows in (whole, swapped) for row in rows.values()}
+    cut = rng.randint(2, len(names) - 2)
+    for part in names[:cut], names[cut:]:
+        for name, row in check({name: benchmarks[name] for name in part}, stated, len(names)).items():
+            assert row[-1] in (whole[name][-1], f"maybe {whole[name][-1].lower()}"), (row, whole[name])
+assert len(reached) == 7

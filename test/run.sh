@@ -54,6 +54,24 @@ for values in 1 3 1000 150000; do
   expect_exit 0 --min-shift 20 long one
 done
 
+# A large suite, in which nearly every benchmark is given advice.
+suite() {
+  awk -v step="$1" 'BEGIN {
+    for (b = 0; b < 10000; b++) {
+      line = "b" b
+      for (i = 0; i < 4 + b % 3; i++) line = line " " 1000 + step * (b % 7) + (i * 37 + b * step) % 101
+      print line
+    }
+  }'
+}
+
+suite 0 > before
+suite 30 > after
+expect_exit 3 --suite before after
+expect_text 'among 10000 benchmarks that may be luck. Try 11 repetitions on each side.'
+expect_exit 3 --suite-size 1000000 --alpha 0.000000001 before after
+expect_text 'Try 28 repetitions on each side.'
+
 # A report that's lost is an error, even if its news was good.
 code=0
 "$PROGRAM" short short > /dev/full 2> out || code=$?
