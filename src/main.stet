@@ -8,10 +8,12 @@ import ./assessment { Assessment, assess, clock_is_in_doubt, exit_code }
 import ./change { Alpha, MinShift, Thresholds }
 import ./distribution { Distribution, go_counted_truly }
 import ./evidence { values }
+import ./file_format { Number }
+import ./holm { is_suite_p }
 import ./input { Benchmark, Reading, Run }
 import ./report
-import ./suite
-import ./verdict { verdict_for }
+import ./suite { has_both_sides, is_at_most_hedged, p_of, p_values_of, verdict_in_suite }
+import ./verdict { Verdict, verdict_for }
 
 type SuiteSize = Int where 1 <= it <= 1_000_000, "must be from 1 to 1,000,000"
 
@@ -61,11 +63,41 @@ fn warn_if_large(benchmark: Benchmark) {
   )
 }
 
+// M, if the user asked for a suite.
+spec fn wanted_size(benchmarks: [Benchmark], options: Options) -> Int? {
+  if options.suite_size is some(stated) { return stated }
+  if options.suite { benchmarks.count(one => has_both_sides(one)) } else { none }
+}
+
+spec fn wanted_verdict(
+  benchmark: Benchmark,
+  all: [Benchmark],
+  options: Options,
+  tick: Number?,
+) -> Verdict {
+  thresholds = Thresholds { alpha: options.alpha, min_shift: options.min_shift }
+  size = wanted_size(all, options)
+    else return verdict_for(benchmark.before, benchmark.after, thresholds, tick)
+  verdict_in_suite(benchmark.before, benchmark.after, thresholds, tick, p_values_of(all), size)
+}
+
 // No tick has a say in this.
-spec fn slowed_down(benchmark: Benchmark, thresholds: Thresholds) -> Bool {
-  benchmark.before.size > 0
-    and benchmark.after.size > 0
-    and verdict_for(benchmark.before, benchmark.after, thresholds, none) == :slower
+spec fn slowed_down(benchmark: Benchmark, all: [Benchmark], options: Options) -> Bool {
+  has_both_sides(benchmark) and wanted_verdict(benchmark, all, options, none) == :slower
+}
+
+spec fn is_as_wanted(assessment: Assessment, all: [Benchmark], options: Options) -> Bool {
+  benchmark = assessment.benchmark
+  before = values(benchmark.before)
+  after = values(benchmark.after)
+  found = assessment.comparison else return not has_both_sides(benchmark)
+  has_both_sides(benchmark)
+    and found.verdict == wanted_verdict(benchmark, all, options, benchmark.number_of(options.tick))
+    and found.evidence.is_about(before, after)
+    and if wanted_size(all, options) is some(size) {
+      found.suite_p is some(p)
+        and is_suite_p(p.value(), p_of(before, after), p_values_of(all), size)
+    }
 }
 
 spec fn follows_the_rules(assessment: Assessment, thresholds: Thresholds, tick: Reading?) -> Bool {
@@ -113,6 +145,10 @@ fn assess_each(
 
 // Returns none if each benchmark is to be judged alone.
 fn size_of_suite(benchmarks: [Benchmark], options: Options) -> Size? {
+  claim if succeeds { result == wanted_size(benchmarks, options) }
+  claim fails
+    == (options.suite_size is some(size) and size < benchmarks.count(one => has_both_sides(one)))
+
   in_both = benchmarks.count(one => one.is_in_both())
   stated = options.suite_size else return if options.suite { in_both } else { none }
   if stated < in_both {
@@ -141,11 +177,12 @@ fn run(options: Options) -> u8 {
     }
   }
 
-  // Its verdicts go by the thresholds and the tick that the user gave.
-  spec wanted = Thresholds { alpha: options.alpha, min_shift: options.min_shift }
+  // Its verdicts and suite p's go by the thresholds, the tick and the suite that the user gave.
   claim before report.render(assessments, _, _, _) {
     if go_counted_truly() {
-      every one in assessments { follows_the_rules(one, wanted, options.tick) }
+      every one in assessments {
+        is_as_wanted(one, assessments.map(each => each.benchmark), options)
+      }
     }
   }
 
@@ -159,18 +196,36 @@ fn run(options: Options) -> u8 {
   // **A slowdown always fails the build.**
   claim if succeeds and go_counted_truly() {
     any input.pair_up(_, _) returned benchmarks {
-      (result == 1) == any one in benchmarks { slowed_down(one, wanted) }
+      (result == 1) == any one in benchmarks { slowed_down(one, benchmarks, options) }
     }
+  }
+
+  // **A suite only adds "maybe",** so it passes no build that would fail without it.
+  claim before report.render(assessments, _, _, _) {
+    any assess_each(_, _, _) returned alone {
+      assessments.size == alone.size
+        and every at, one in alone { is_at_most_hedged(assessments[at], one) }
+    }
+  }
+
+  claim if succeeds and result == 0 {
+    any assess_each(_, _, _) returned alone { exit_code(alone) == 0 }
   }
 
   thresholds = Thresholds { alpha: options.alpha, min_shift: options.min_shift }
   benchmarks = input.pair_up(read_run(options.before), read_run(options.after))
   suite_size = size_of_suite(benchmarks, options)
   alone = assess_each(benchmarks, thresholds, options.tick)
+  proof suite.true_p_values_are_found(alone)
   assessments = if suite_size is some(size) {
     suite.judge(alone, size, options.alpha)
   } else {
     alone
+  }
+
+  prove assessments.map(one => one.benchmark) == benchmarks
+  prove if go_counted_truly() {
+    every one in assessments { is_as_wanted(one, benchmarks, options) }
   }
 
   io.write_stdout(report.render(assessments, options.alpha, suite_size, options.counts)) catch e {
