@@ -117,3 +117,57 @@ pub proof fn order_is_ignored(
 
   prove every one in all { count_below(one, all) == count_below(one, others) }
 }
+
+proof fn smaller_ones_pass_too(
+  low: Fraction,
+  high: Fraction,
+  all: [Fraction],
+  suite_size: Int,
+  limit: Fraction,
+) {
+  require are_valid(all), all.has(low), high.is_valid(), low.is_below(high)
+  require passes_holm(high, all, suite_size, limit)
+
+  claim passes_holm(low, all, suite_size, limit)
+  claim count_below(low, all) < count_below(high, all)
+
+  fraction.order_is_total(low, high)
+  fraction.order_is_total(low, low)
+  prove every other in all {
+    if other.is_at_most(low) { other.is_at_most(high) }
+  } by {
+    fraction.order_is_transitive(other, low, high)
+  }
+
+  prove every other in all {
+    if other.is_below(low) { other.is_below(high) }
+  } by {
+    fraction.order_is_transitive(low, high, other)
+  }
+}
+
+// A p-value from elsewhere does no worse than the next larger one in the part.
+proof fn a_place_in_the_part_passes(
+  other: Fraction,
+  p: Fraction,
+  part: [Fraction],
+  suite_size: Int,
+  factor: Int,
+  limit: Fraction,
+) {
+  require are_valid(part), part.has(p), part.size <= suite_size, limit.is_valid()
+  require other.is_valid(), other.is_at_most(p), passes_holm(p, part, suite_size, limit)
+  require factor <= suite_size - count_below(other, part)
+  decreases count_below(p, part)
+
+  claim other.times(factor).is_at_most(limit)
+
+  if part.first_where(one => other.is_at_most(one) and one.is_below(p)) is some(nearer) {
+    smaller_ones_pass_too(nearer, p, part, suite_size, limit)
+    a_place_in_the_part_passes(other, nearer, part, suite_size, factor, limit)
+  } else {
+    prove count_below(p, part) <= count_below(other, part)
+    fraction.order_is_total(p, p)
+    fraction.smaller_products_pass(other, p, factor, suite_size - count_below(p, part), limit)
+  }
+}
