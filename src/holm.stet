@@ -32,71 +32,6 @@ pub spec fn is_suite_p(found: Fraction, p: Fraction, all: [Fraction], suite_size
   }
 }
 
-// So there's just one suite p.
-pub proof fn the_suite_p_is_unique(
-  first: Fraction,
-  second: Fraction,
-  p: Fraction,
-  all: [Fraction],
-  suite_size: Int,
-) {
-  require first.is_valid(), is_suite_p(first, p, all, suite_size)
-  require second.is_valid(), is_suite_p(second, p, all, suite_size)
-
-  claim first.part * second.whole == second.part * first.whole
-
-  fraction.order_is_total(first, first)
-  fraction.order_is_total(second, second)
-  prove if first.is_below_one() { second.is_at_most(first) }
-  prove if second.is_below_one() { first.is_at_most(second) }
-}
-
-// A p-value only passes if the smallest does, and that one is multiplied by the whole size.
-pub proof fn some_p_passes_its_share(
-  p: Fraction,
-  all: [Fraction],
-  suite_size: Int,
-  limit: Fraction,
-) {
-  require are_valid(all), all.has(p), passes_holm(p, all, suite_size, limit)
-  decreases count_below(p, all)
-
-  claim any smallest in all { smallest.times(suite_size).is_at_most(limit) }
-
-  fraction.order_is_total(p, p)
-  if all.first_where(other => other.is_below(p)) is some(smaller) {
-    smaller_ones_pass_too(smaller, p, all, suite_size, limit)
-    some_p_passes_its_share(smaller, all, suite_size, limit)
-  }
-}
-
-// What passes among some of a suite's p-values passes among all of them.
-pub proof fn a_part_is_stricter(
-  p: Fraction,
-  part: [Fraction],
-  rest: [Fraction],
-  suite_size: Int,
-  limit: Fraction,
-) {
-  require are_valid(part + rest), part.has(p), part.size <= suite_size, limit.is_valid()
-  require passes_holm(p, part, suite_size, limit)
-
-  claim passes_holm(p, part + rest, suite_size, limit)
-
-  prove every other in part + rest {
-    if other.is_at_most(p) { product_of(other, part + rest, suite_size).is_at_most(limit) }
-  } by {
-    a_place_in_the_part_passes(
-      other,
-      p,
-      part,
-      suite_size,
-      suite_size - count_below(other, part + rest),
-      limit,
-    )
-  }
-}
-
 spec fn is_ascending(all: [Fraction]) -> Bool {
   all.sorted((first, second) => first.is_below(second))
 }
@@ -180,4 +115,69 @@ pub fn Holm.suite_p(self, p: PValue) -> PValue {
   }
 
   @suite_ps[place]
+}
+
+// The rule leaves just one value for a suite p.
+pub proof fn the_suite_p_is_unique(
+  first: Fraction,
+  second: Fraction,
+  p: Fraction,
+  all: [Fraction],
+  suite_size: Int,
+) {
+  require first.is_valid(), is_suite_p(first, p, all, suite_size)
+  require second.is_valid(), is_suite_p(second, p, all, suite_size)
+
+  claim first.part * second.whole == second.part * first.whole
+
+  fraction.order_is_total(first, first)
+  fraction.order_is_total(second, second)
+  prove if first.is_below_one() { second.is_at_most(first) }
+  prove if second.is_below_one() { first.is_at_most(second) }
+}
+
+// A p-value only passes if the smallest does, and that one is multiplied by the whole size.
+pub proof fn some_p_passes_its_share(
+  p: Fraction,
+  all: [Fraction],
+  suite_size: Int,
+  limit: Fraction,
+) {
+  require are_valid(all), all.has(p), passes_holm(p, all, suite_size, limit)
+  decreases count_below(p, all)
+
+  claim any smallest in all { smallest.times(suite_size).is_at_most(limit) }
+
+  fraction.order_is_total(p, p)
+  if all.first_where(other => other.is_below(p)) is some(smaller) {
+    smaller_ones_pass_too(smaller, p, all, suite_size, limit)
+    some_p_passes_its_share(smaller, all, suite_size, limit)
+  }
+}
+
+// What passes among some of a suite's p-values passes among all of them.
+pub proof fn a_part_is_stricter(
+  p: Fraction,
+  part: [Fraction],
+  rest: [Fraction],
+  suite_size: Int,
+  limit: Fraction,
+) {
+  require are_valid(part + rest), part.has(p), part.size <= suite_size, limit.is_valid()
+  require passes_holm(p, part, suite_size, limit)
+
+  claim passes_holm(p, part + rest, suite_size, limit)
+
+  prove every other in part + rest {
+    if other.is_at_most(p) { product_of(other, part + rest, suite_size).is_at_most(limit) }
+  } by {
+    a_place_in_the_part_passes(
+      other,
+      p,
+      part,
+      suite_size,
+      suite_size - count_below(other, part + rest),
+      limit,
+    )
+  }
 }

@@ -42,95 +42,6 @@ pub spec fn verdict_in_suite(
   if passes_holm(p, p_values, size, limit_of(thresholds.alpha)) { alone } else { with_maybe(alone) }
 }
 
-pub spec fn swapped(benchmarks: [Benchmark]) -> [Benchmark] {
-  benchmarks.map(one => Benchmark { ..one, before: one.after, after: one.before })
-}
-
-// A suite p depends on nothing but the p-values and the size, so swapping keeps that too.
-pub proof fn swapping_keeps_the_p_values(benchmarks: [Benchmark]) {
-  claim p_values_of(swapped(benchmarks)) == p_values_of(benchmarks)
-
-  if benchmarks.last() is some(last) {
-    swapping_keeps_the_p_values(benchmarks[..benchmarks.size - 1])
-    textbook.swapping_keeps_the_p_value(values(last.before), values(last.after))
-  }
-}
-
-// **Mirrored verdicts,** "maybe" ones included.
-pub proof fn the_rules_are_mirrored(
-  before: [Timing],
-  after: [Timing],
-  thresholds: Thresholds,
-  tick: Number?,
-  all: [Benchmark],
-  size: Int,
-) {
-  claim p_of(values(after), values(before)) == p_of(values(before), values(after))
-  claim verdict_in_suite(after, before, thresholds, tick, p_values_of(swapped(all)), size)
-    == verdict_in_suite(before, after, thresholds, tick, p_values_of(all), size).mirrored()
-
-  swapping_keeps_the_p_values(all)
-  textbook.swapping_keeps_the_p_value(values(before), values(after))
-  verdict.the_rules_are_mirrored(before, after, thresholds, tick)
-}
-
-// **A tick never changes which benchmarks are slower or faster,** or maybe so.
-pub proof fn a_tick_keeps_other_verdicts(
-  before: [Timing],
-  after: [Timing],
-  thresholds: Thresholds,
-  tick: Number,
-  p_values: [Fraction],
-  size: Int,
-) {
-  spec guessed = verdict_in_suite(before, after, thresholds, none, p_values, size)
-  spec stated = verdict_in_suite(before, after, thresholds, tick, p_values, size)
-  claim every kept in [Verdict.slower, :faster, :maybe_slower, :maybe_faster, :needs_more] {
-    (stated == kept) == (guessed == kept)
-  }
-}
-
-pub proof fn p_is_valid(before: [Int], after: [Int]) {
-  claim p_of(before, after).is_valid()
-
-  textbook.the_real_division_counts(before, after)
-}
-
-// **A part never calls a benchmark slower or faster that the whole suite wouldn't.**
-pub proof fn a_part_is_stricter(
-  one: Benchmark,
-  part: [Benchmark],
-  rest: [Benchmark],
-  whole: [Benchmark],
-  thresholds: Thresholds,
-  tick: Number?,
-  size: Int,
-) {
-  require is_permutation(part + rest, whole), part.has(one), has_both_sides(one)
-  require p_values_of(part).size <= size
-
-  spec in_part = verdict_in_suite(one.before, one.after, thresholds, tick, p_values_of(part), size)
-  claim if in_part is :slower | :faster {
-    verdict_in_suite(one.before, one.after, thresholds, tick, p_values_of(whole), size) == in_part
-  }
-
-  p = p_of(values(one.before), values(one.after))
-  limit = limit_of(thresholds.alpha)
-  joined = p_values_of(part) + p_values_of(rest)
-  prove every other in part + rest {
-    p_of(values(other.before), values(other.after)).is_valid()
-  } by {
-    p_is_valid(values(other.before), values(other.after))
-  }
-
-  prove joined == p_values_of(part + rest)
-  prove is_permutation(joined, p_values_of(whole))
-  if passes_holm(p, p_values_of(part), size, limit) {
-    holm.a_part_is_stricter(p, p_values_of(part), p_values_of(rest), size, limit)
-    holm.order_is_ignored(p, joined, p_values_of(whole), size, limit)
-  }
-}
-
 // The two differ only in a suite p, and perhaps a "maybe".
 pub spec fn is_at_most_hedged(judged: Assessment, alone: Assessment) -> Bool {
   first = alone.comparison else return judged == alone
@@ -237,4 +148,93 @@ pub proof fn true_p_values_are_found(assessments: [Assessment]) {
   }
 
   if assessments.size > 0 { true_p_values_are_found(assessments[..assessments.size - 1]) }
+}
+
+pub spec fn swapped(benchmarks: [Benchmark]) -> [Benchmark] {
+  benchmarks.map(one => Benchmark { ..one, before: one.after, after: one.before })
+}
+
+// A suite p depends on nothing but the p-values and the size, so swapping keeps that too.
+pub proof fn swapping_keeps_the_p_values(benchmarks: [Benchmark]) {
+  claim p_values_of(swapped(benchmarks)) == p_values_of(benchmarks)
+
+  if benchmarks.last() is some(last) {
+    swapping_keeps_the_p_values(benchmarks[..benchmarks.size - 1])
+    textbook.swapping_keeps_the_p_value(values(last.before), values(last.after))
+  }
+}
+
+// **Mirrored verdicts,** "maybe" ones included.
+pub proof fn the_rules_are_mirrored(
+  before: [Timing],
+  after: [Timing],
+  thresholds: Thresholds,
+  tick: Number?,
+  all: [Benchmark],
+  size: Int,
+) {
+  claim p_of(values(after), values(before)) == p_of(values(before), values(after))
+  claim verdict_in_suite(after, before, thresholds, tick, p_values_of(swapped(all)), size)
+    == verdict_in_suite(before, after, thresholds, tick, p_values_of(all), size).mirrored()
+
+  swapping_keeps_the_p_values(all)
+  textbook.swapping_keeps_the_p_value(values(before), values(after))
+  verdict.the_rules_are_mirrored(before, after, thresholds, tick)
+}
+
+// **A tick never changes which benchmarks are slower or faster,** or maybe so.
+pub proof fn a_tick_keeps_other_verdicts(
+  before: [Timing],
+  after: [Timing],
+  thresholds: Thresholds,
+  tick: Number,
+  p_values: [Fraction],
+  size: Int,
+) {
+  spec guessed = verdict_in_suite(before, after, thresholds, none, p_values, size)
+  spec stated = verdict_in_suite(before, after, thresholds, tick, p_values, size)
+  claim every kept in [Verdict.slower, :faster, :maybe_slower, :maybe_faster, :needs_more] {
+    (stated == kept) == (guessed == kept)
+  }
+}
+
+pub proof fn p_is_valid(before: [Int], after: [Int]) {
+  claim p_of(before, after).is_valid()
+
+  textbook.the_real_division_counts(before, after)
+}
+
+// **A part never calls a benchmark slower or faster that the whole suite wouldn't.**
+pub proof fn a_part_is_stricter(
+  one: Benchmark,
+  part: [Benchmark],
+  rest: [Benchmark],
+  whole: [Benchmark],
+  thresholds: Thresholds,
+  tick: Number?,
+  size: Int,
+) {
+  require is_permutation(part + rest, whole), part.has(one), has_both_sides(one)
+  require p_values_of(part).size <= size
+
+  spec in_part = verdict_in_suite(one.before, one.after, thresholds, tick, p_values_of(part), size)
+  claim if in_part is :slower | :faster {
+    verdict_in_suite(one.before, one.after, thresholds, tick, p_values_of(whole), size) == in_part
+  }
+
+  p = p_of(values(one.before), values(one.after))
+  limit = limit_of(thresholds.alpha)
+  joined = p_values_of(part) + p_values_of(rest)
+  prove every other in part + rest {
+    p_of(values(other.before), values(other.after)).is_valid()
+  } by {
+    p_is_valid(values(other.before), values(other.after))
+  }
+
+  prove joined == p_values_of(part + rest)
+  prove is_permutation(joined, p_values_of(whole))
+  if passes_holm(p, p_values_of(part), size, limit) {
+    holm.a_part_is_stricter(p, p_values_of(part), p_values_of(rest), size, limit)
+    holm.order_is_ignored(p, joined, p_values_of(whole), size, limit)
+  }
 }
