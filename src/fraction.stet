@@ -21,16 +21,6 @@ pub proof fn order_is_total(first: Fraction, second: Fraction) {
   claim first.is_at_most(second) or second.is_at_most(first)
 }
 
-pub proof fn order_is_transitive(low: Fraction, middle: Fraction, high: Fraction) {
-  require low.whole > 0, middle.whole > 0, high.whole > 0
-
-  claim if low.is_at_most(middle) and middle.is_at_most(high) { low.is_at_most(high) }
-
-  scaling_keeps_order(low.part * middle.whole, middle.part * low.whole, high.whole)
-  scaling_keeps_order(middle.part * high.whole, high.part * middle.whole, low.whole)
-  scaling_keeps_order(low.part * high.whole, high.part * low.whole, middle.whole)
-}
-
 // A smaller fraction and a smaller factor stay within any limit that the larger ones do.
 pub proof fn smaller_products_pass(
   low: Fraction,
@@ -45,7 +35,4 @@ pub proof fn smaller_products_pass(
   claim if high.times(many).is_at_most(limit) { low.times(few).is_at_most(limit) }
 
   scaling_keeps_order(few, many, low.part * high.whole)
-  scaling_keeps_order(low.part * high.whole, high.part * low.whole, many)
-  prove low.times(few).is_at_most(high.times(many))
-  order_is_transitive(low.times(few), high.times(many), limit)
 }

@@ -129,11 +129,6 @@ pub proof fn the_suite_p_is_unique(
   require second.is_valid(), is_suite_p(second, p, all, suite_size)
 
   claim first.part * second.whole == second.part * first.whole
-
-  fraction.order_is_total(first, first)
-  fraction.order_is_total(second, second)
-  prove if first.is_below_one() { second.is_at_most(first) }
-  prove if second.is_below_one() { first.is_at_most(second) }
 }
 
 // A p-value only passes if the smallest does, and that one is multiplied by the whole size.
@@ -148,7 +143,6 @@ pub proof fn some_p_passes_its_share(
 
   claim any smallest in all { smallest.times(suite_size).is_at_most(limit) }
 
-  fraction.order_is_total(p, p)
   if all.first_where(other => other.is_below(p)) is some(smaller) {
     smaller_ones_pass_too(smaller, p, all, suite_size, limit)
     some_p_passes_its_share(smaller, all, suite_size, limit)

@@ -32,10 +32,6 @@ pub proof fn evidence_is_rare(pool: [Int], after_size: Int, alpha: Alpha) {
     <= all.size * alpha.units
 
   textbook.each_division_has_the_same_totals(pool, after_size)
-  prove every one in all {
-    passes_rank_test(one.before, one.after, alpha) == is_extreme(one, all.size * alpha.units)
-  }
-
   few_are_extreme(pool, after_size, all.size * alpha.units)
 }
 
@@ -124,8 +120,6 @@ proof fn few_are_extreme(pool: [Int], after_size: Int, limit: Int) {
     is_extreme(one, limit) == is_rare(lead_of(one.before, one.after), totals, limit)
   }
 
-  prove all.count(one => is_extreme(one, limit))
-    == totals.count(total => is_rare(total, totals, limit))
   few_are_rare(totals, limit, 0)
 }
 

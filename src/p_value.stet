@@ -44,10 +44,6 @@ pub fn PValue.max(self, other: PValue) -> PValue {
       result.value().is_at_most(limit)
         == (@value().is_at_most(limit) and other.value().is_at_most(limit))
     }
-  } by {
-    fraction.order_is_total(@value(), other.value())
-    fraction.order_is_transitive(@value(), other.value(), limit)
-    fraction.order_is_transitive(other.value(), @value(), limit)
   }
 
   if @is_below(other) { other } else { self }
@@ -60,9 +56,6 @@ pub fn PValue.scaled(self, factor: Size) -> PValue {
     if limit.is_below_one() {
       result.value().is_at_most(limit) == @value().times(factor).is_at_most(limit)
     }
-  } by {
-    scaling_keeps_order(limit.part, limit.whole, @whole.value())
-    scaling_keeps_order(@whole.value(), @part.value() * factor, limit.whole)
   }
 
   product = times(@part, u64(factor))

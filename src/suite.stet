@@ -198,11 +198,7 @@ pub proof fn a_tick_keeps_other_verdicts(
   }
 }
 
-pub proof fn p_is_valid(before: [Int], after: [Int]) {
-  claim p_of(before, after).is_valid()
-
-  textbook.the_real_division_counts(before, after)
-}
+pub proof fn p_is_valid(before: [Int], after: [Int]) { claim p_of(before, after).is_valid() }
 
 // **A part never calls a benchmark slower or faster that the whole suite wouldn't.**
 pub proof fn a_part_is_stricter(
@@ -232,7 +228,6 @@ pub proof fn a_part_is_stricter(
   }
 
   prove joined == p_values_of(part + rest)
-  prove is_permutation(joined, p_values_of(whole))
   if passes_holm(p, p_values_of(part), size, limit) {
     holm.a_part_is_stricter(p, p_values_of(part), p_values_of(rest), size, limit)
     holm.order_is_ignored(p, joined, p_values_of(whole), size, limit)

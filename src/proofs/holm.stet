@@ -5,20 +5,6 @@ proof fn fractions_can_be_sorted(all: [Fraction]) {
   require are_valid(all)
 
   claim is_strict_weak_order(all, (first, second) => first.is_below(second))
-
-  prove every a in all {
-    every b in all { a.is_at_most(b) or b.is_at_most(a) }
-  } by {
-    fraction.order_is_total(a, b)
-  }
-
-  prove every a in all {
-    every b in all {
-      every c in all { not a.is_below(c) or a.is_below(b) or b.is_below(c) }
-    }
-  } by {
-    fraction.order_is_transitive(c, b, a)
-  }
 }
 
 // The p-values that are below `p` come first.
@@ -31,8 +17,6 @@ proof fn smaller_ones_come_first(sorted: [Fraction], p: Fraction) {
     smaller_ones_come_first(sorted[..sorted.size - 1], p)
     prove every at in 0..sorted.size - 1 {
       if last.is_below(p) { sorted[at].is_below(p) }
-    } by {
-      fraction.order_is_transitive(p, sorted[at], last)
     }
   }
 }
@@ -41,12 +25,6 @@ proof fn smaller_ones_have_fewer_below(low: Fraction, high: Fraction, all: [Frac
   require are_valid(all), low.is_valid(), high.is_valid(), low.is_at_most(high)
 
   claim count_below(low, all) <= count_below(high, all)
-
-  prove every other in all {
-    if other.is_below(low) { other.is_below(high) }
-  } by {
-    fraction.order_is_transitive(low, high, other)
-  }
 }
 
 // A p-value is equal to the one that has the first place after all the smaller ones.
@@ -57,7 +35,6 @@ proof fn equals_share_a_place(sorted: [Fraction], p: Fraction) {
   claim place < sorted.size and sorted[place].is_at_most(p) and p.is_at_most(sorted[place])
 
   smaller_ones_come_first(sorted, p)
-  fraction.order_is_total(p, p)
 }
 
 proof fn places_give_the_rule(sorted: [Fraction], p: Fraction, suite_size: Int, limit: Fraction) {
@@ -68,14 +45,9 @@ proof fn places_give_the_rule(sorted: [Fraction], p: Fraction, suite_size: Int, 
   claim place < sorted.size
     and products_pass(sorted, place, suite_size, limit) == passes_holm(p, sorted, suite_size, limit)
 
-  equals_share_a_place(sorted, p)
   if passes_holm(p, sorted, suite_size, limit) {
     prove every at in 0..=place { sorted[at].times(suite_size - at).is_at_most(limit) } by {
-      smaller_ones_come_first(sorted, p)
       smaller_ones_come_first(sorted, sorted[at])
-      fraction.order_is_total(sorted[at], p)
-      fraction.order_is_total(sorted[at], sorted[at])
-      prove sorted[at].is_at_most(p)
       fraction.smaller_products_pass(
         sorted[at],
         sorted[at],
@@ -114,8 +86,6 @@ pub proof fn order_is_ignored(
   require is_permutation(all, others)
 
   claim passes_holm(p, all, suite_size, limit) == passes_holm(p, others, suite_size, limit)
-
-  prove every one in all { count_below(one, all) == count_below(one, others) }
 }
 
 proof fn smaller_ones_pass_too(
@@ -133,17 +103,6 @@ proof fn smaller_ones_pass_too(
 
   fraction.order_is_total(low, high)
   fraction.order_is_total(low, low)
-  prove every other in all {
-    if other.is_at_most(low) { other.is_at_most(high) }
-  } by {
-    fraction.order_is_transitive(other, low, high)
-  }
-
-  prove every other in all {
-    if other.is_below(low) { other.is_below(high) }
-  } by {
-    fraction.order_is_transitive(low, high, other)
-  }
 }
 
 // A p-value from elsewhere does no worse than the next larger one in the part.
@@ -166,8 +125,6 @@ proof fn a_place_in_the_part_passes(
     smaller_ones_pass_too(nearer, p, part, suite_size, limit)
     a_place_in_the_part_passes(other, nearer, part, suite_size, factor, limit)
   } else {
-    prove count_below(p, part) <= count_below(other, part)
-    fraction.order_is_total(p, p)
     fraction.smaller_products_pass(other, p, factor, suite_size - count_below(p, part), limit)
   }
 }

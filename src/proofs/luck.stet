@@ -41,7 +41,6 @@ proof fn shares_add_up(real: [Division], outcomes: [Outcome], count: Int, size: 
     earlier = outcomes.count(outcome => outcome.has_share(count - 1, size, alpha))
     added = seen.count(one => passes_share(one, size, alpha))
     prove now <= earlier + added
-    scaling_keeps_order(now, earlier + added, size)
   }
 }
 
@@ -60,9 +59,6 @@ proof fn a_share_is_rare(seen: [Division], real: Division, size: Int, alpha: Alp
   }
 
   few_are_extreme(pool, real.after.size, limit)
-  passing = all.count(one => passes_share(one, size, alpha))
-  prove passing * 1_000_000_000 <= limit
-  scaling_keeps_order(passing * 1_000_000_000, limit, size)
   copies_keep_the_rate(all, seen.size / all.size, size, alpha)
 }
 
