@@ -33,10 +33,13 @@ unit, which isn't written. Blank lines, and those that begin with `#`, are skipp
 | `--alpha P` | 0.05 | The evidence threshold: the largest p-value that counts |
 | `--min-shift PERCENT` | 5 | The size threshold: the smallest shift that counts |
 | `--tick T` | | The clock's tick, in the timings' unit, for every benchmark |
+| `--suite` | | Make alpha a threshold for all the benchmarks together |
+| `--suite-size M` | | The same, if these files are a part of a suite of M benchmarks |
 | `--counts` | | Also print the exact counts behind each p-value |
 
 It exits with 1 if any benchmark is slower. Otherwise it exits with 3 if any is unsettled, which
-means that it drifted or has one of the last three verdicts below, and with 0 if none is. An error is 2.
+means that it drifted or has one of the last four kinds of verdict below, and with 0 if none is. An
+error is 2.
 
 ## Reading the report
 - **before** and **after** are the median timings.
@@ -50,14 +53,38 @@ means that it drifted or has one of the last three verdicts below, and with 0 if
 
 | Verdict | Meaning |
 |-|-|
-| SLOWER, faster | p is at most alpha, and the shift is at least the size threshold |
+| SLOWER, faster | p is at most alpha, as is any suite p, and the shift is at least the size threshold |
 | unchanged | Two more exact tests rule out both a slowdown and a speedup of the size threshold |
+| maybe slower, maybe faster | Only in a suite: it would be SLOWER or faster alone, but its suite p is over alpha |
 | needs more | The timings neither show such a change nor rule it out |
 | coarse clock | The clock's tick could hide such a change, so more repetitions won't rule it out |
 | only before, only after | The other file doesn't have the benchmark |
 
 A verdict is about the typical timing, and not the mean. A benchmark can be "unchanged" although a
 quarter of its repetitions got ten times slower.
+
+## Suites
+Alpha is a threshold for each benchmark, so among hundreds, luck alone will often block a build. With
+`--suite` it's one for all of them: if your change did nothing, the chance that any benchmark at all
+is called SLOWER or faster is at most alpha.
+
+The report gains a column, **suite p**, which goes by Holm's rule. The M benchmarks that both files
+have are ordered by p, smallest first. The first p is multiplied by M, the second by M − 1, and so on.
+A benchmark's suite p is the largest product up to and including its own, but at most 1.
+
+A benchmark that's SLOWER or faster alone stays so if its suite p is at most alpha, and is otherwise
+"maybe slower" or "maybe faster". Those are unsettled, and the summary says how many are maybe slower.
+No other verdict changes: "unchanged" and the drift check still use the whole of alpha.
+
+**A suite needs more repetitions,** since its smallest p has to pass alpha / M. At the default alpha,
+the fewest that could are 4 on each side for one benchmark, 8 for 200 and 11 for 10,000, and noisy
+timings need more. With too few, even a huge slowdown is only "maybe slower", which is exit code 3. So
+don't let a build pass on 3.
+
+If a suite is split over several jobs, give each of them `--suite-size M`, with the M of the whole
+suite. That turns on `--suite`. M is a whole number from 1 to 1,000,000, and at least the number of
+benchmarks that both files have. A part may say "maybe" where the whole suite wouldn't, but never the
+reverse.
 
 ## Coarse clocks
 State your clock's tick with `--tick`, written as a timing is, such as `--tick 15.6`. If the files'
@@ -98,11 +125,16 @@ could still pass, by a coincidence of about one in two billion, or if they were 
 - Each p-value is the share of all divisions of that benchmark's timings that are at least as extreme
   as the real one.
 - A benchmark is slower, or faster, exactly when that p-value passes the evidence threshold and more
-  than half of its pairs of timings grew, or shrank, by the size threshold.
-- Swapping before and after mirrors each verdict, with any tick or none.
-- Stating a tick never changes which benchmarks are slower, faster or "needs more".
+  than half of its pairs of timings grew, or shrank, by the size threshold. In a suite, it's "maybe"
+  so unless its suite p passes too, and each suite p is exactly the one that Holm's rule gives.
+- Swapping before and after mirrors each verdict, "maybe" ones included, with any tick or none. It
+  keeps each suite p.
+- Stating a tick never changes which benchmarks are slower, faster, maybe so or "needs more".
 - Of all the ways to divide any timings, at most alpha are called slower or faster. That's the rate
-  of false alarms if your change did nothing and the machine was steady.
+  of false alarms if your change did nothing and the machine was steady. In a suite, at most alpha
+  is the rate at which any benchmark at all is, however the benchmarks depend on each other.
+- A part of a suite never calls a benchmark slower or faster that the whole suite, with the same M,
+  wouldn't.
 - "Unchanged" takes two tests that pass the evidence threshold: that the new timings fall short of
   the old ones grown by the size threshold, and the reverse. So it never comes from samples with
   fewer than 1/alpha divisions, or with a size threshold of 0. Nor does it come from timings that
@@ -120,14 +152,17 @@ could still pass, by a coincidence of about one in two billion, or if they were 
   its lines, in order and on the right side.
 - Each benchmark gets one row of the table, with its name, its numbers of timings and, if both files
   have it, its verdict. The proof stops where the rows are handed to a library to be lined up.
+- A suite changes no verdict except to put "maybe" before it, and gives exit code 0 only if the
+  benchmarks would get it when judged alone.
 - Given the verdicts, the exit code is 0 only if all are faster or unchanged, with no drift found.
 
 **Only tested:**
 - That Go's counts are true, against brute force and a plain count, and that true ones pass the checks.
 - Which files, words and options are accepted, and the messages and exit code of an error.
-- Drift, the shift and the medians that are shown, how a p-value is rounded, the advice and the
-  summary. test/model.py compares all of those with a brute-force model, on small benchmarks.
+- Drift, the shift and the medians that are shown, how a p-value or a suite p is rounded and put in
+  its column, the advice and the summary. test/model.py compares all of those with a brute-force
+  model, on small benchmarks and small suites.
 
 The claims are worded in the terms of src/textbook.stet, src/file_format.stet, `verdict_for` in
-src/verdict.stet and `clock_is_in_doubt` in src/assessment.stet, so read those to see exactly what's
-promised.
+src/verdict.stet, `clock_is_in_doubt` in src/assessment.stet, `is_suite_p` in src/holm.stet and
+`verdict_in_suite` in src/suite.stet, so read those to see exactly what's promised.
