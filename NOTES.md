@@ -1,7 +1,11 @@
 # Notes
 
 ## Open questions
-None.
+- **Should `--allow-unsettled` let a "maybe slower" benchmark pass?** For now it doesn't, and the exit
+  code stays 3. The option is meant to pass whatever is unsettled, but such a benchmark is SLOWER
+  outside a suite. If it passed, adding `--suite` would turn exit code 1 into 0, against rule 9, even
+  for a tenfold slowdown with too few repetitions. The price is that luck alone often makes something
+  "maybe slower" in a large, noisy suite, and that build is still stopped. To pass it, rule 9 has to go.
 
 ## Rules that must always hold
 1. The arrangement counts add up to the exact number of ways to divide the samples, ties or not.
@@ -17,14 +21,17 @@ None.
    middle timing, or when I state none and all its timings are the same.
 8. Stating a tick never changes which benchmarks are slower or faster.
 9. A suite changes no verdict except to put "maybe" before it. So it never gives exit code 0 to a
-   build that wouldn't get it otherwise.
+   build that wouldn't get it otherwise, with `--allow-unsettled` or without.
 10. A part of a suite never calls a benchmark slower or faster that the whole suite wouldn't.
+11. `--allow-unsettled` changes nothing in the report.
+12. A build that exits with 1 or 2 without `--allow-unsettled` exits with the same code with it.
 
 ## Other rules
 - Outside a suite, the evidence threshold is for each benchmark, so a verdict never depends on which
   others ran.
 - Every benchmark that both files have counts toward a suite p, whatever its shift and its verdict.
 - Drift doesn't overrule a verdict. It's reported beside it, and makes the benchmark unsettled.
+- `--allow-unsettled` gives exit code 0 in place of 3, unless a benchmark is "maybe slower".
 - A run whose drift couldn't be seen may pass.
 - A speedup is the mirror of a slowdown: at 5%, the old time is 5% more than the new one.
 - A huge benchmark is warned about, and then counted.
