@@ -35,11 +35,18 @@ unit, which isn't written. Blank lines, and those that begin with `#`, are skipp
 | `--tick T` | | The clock's tick, in the timings' unit, for every benchmark |
 | `--suite` | | Make alpha a threshold for all the benchmarks together |
 | `--suite-size M` | | The same, if these files are a part of a suite of M benchmarks |
+| `--allow-unsettled` | | Exit with 0 in place of 3, unless a benchmark is "maybe slower" |
 | `--counts` | | Also print the exact counts behind each p-value |
 
-It exits with 1 if any benchmark is slower. Otherwise it exits with 3 if any is unsettled, which
-means that it drifted or has one of the last four kinds of verdict below, and with 0 if none is. An
-error is 2.
+It exits with 1 if any benchmark is slower. Otherwise, by default, it exits with 3 if any is
+unsettled, which means that it drifted or has one of the last four kinds of verdict below, and with 0
+if none is. An error is 2.
+
+On a noisy machine, something is nearly always unsettled. To read the advice without having the build
+stopped for it, give `--allow-unsettled`. The report is the same, and so are exit codes 1 and 2, but
+3 becomes 0, even if no benchmark at all is settled. **The one exception is "maybe slower", which
+still gives 3** (see Suites). With too few repetitions to show it, even a huge slowdown is only
+"needs more", and passes, so leave the option out before a release.
 
 ## Reading the report
 - **before** and **after** are the median timings.
@@ -80,6 +87,10 @@ No other verdict changes: "unchanged" and the drift check still use the whole of
 the fewest that could are 4 on each side for one benchmark, 8 for 200 and 11 for 10,000, and noisy
 timings need more. With too few, even a huge slowdown is only "maybe slower", which is exit code 3. So
 don't let a build pass on 3.
+
+`--allow-unsettled` doesn't let "maybe slower" pass either. That benchmark would be SLOWER alone, and
+a suite never passes a build that would fail without it. So with that option, the same builds pass
+in a suite as outside one, and luck can still stop a build with 3.
 
 If a suite is split over several jobs, give each of them `--suite-size M`, with the M of the whole
 suite. That turns on `--suite`. M is a whole number from 1 to 1,000,000, and at least the number of

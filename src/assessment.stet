@@ -100,15 +100,17 @@ pub fn assess(benchmark: Benchmark, thresholds: Thresholds, tick: Reading?) -> A
 
 pub fn Assessment.is_slower(self) -> Bool { @comparison?.verdict == :slower }
 
+pub fn Assessment.is_maybe_slower(self) -> Bool { @comparison?.verdict == :maybe_slower }
+
 pub fn Assessment.is_settled(self) -> Bool {
   comparison = @comparison else return false
   comparison.verdict is :slower | :faster | :unchanged and not comparison.has_drift()
 }
 
-pub fn exit_code(assessments: [Assessment]) -> u8 {
-  // **A slowdown always fails the build,** and only good news from a steady run passes it.
+pub fn exit_code(assessments: [Assessment], allows_unsettled: Bool) -> u8 {
+  // **A slowdown always fails the build.** By default, only good news from a steady run passes it.
   claim (result == 1) == any one in assessments { one.comparison?.verdict == :slower }
-  claim if result == 0 {
+  claim if result == 0 and not allows_unsettled {
     every one in assessments {
       one.comparison is some(found)
         and found.verdict is :faster | :unchanged
@@ -118,5 +120,8 @@ pub fn exit_code(assessments: [Assessment]) -> u8 {
   }
 
   if assessments.any(one => one.is_slower()) { return 1 }
-  if assessments.all(one => one.is_settled()) { 0 } else { 3 }
+
+  // This would be a slowdown if it were judged alone, and a suite mustn't be what lets it pass.
+  if assessments.any(one => one.is_maybe_slower()) { return 3 }
+  if allows_unsettled or assessments.all(one => one.is_settled()) { 0 } else { 3 }
 }

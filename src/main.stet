@@ -19,7 +19,7 @@ type SuiteSize = Int where 1 <= it <= 1_000_000, "must be from 1 to 1,000,000"
 
 // Decides which benchmarks really slowed down. Each line of BEFORE and AFTER is a benchmark's name
 // and one or more timings. Exits with 1 if any is slower, or else with 3 if any is unsettled, and
-// with 2 after an error.
+// with 2 after an error. With --allow-unsettled, 3 is only for a benchmark that's "maybe slower".
 data Options {
   before: cli.File,
   after: cli.File,
@@ -28,6 +28,7 @@ data Options {
   tick: Reading?,           // the clock's tick, in the timings' unit, or 0 if they're exact
   suite: Bool,              // make alpha a threshold for all the benchmarks together
   suite_size: SuiteSize?,   // the same, if these files are a part of a suite of M benchmarks
+  allow_unsettled: Bool,    // exit with 0 in place of 3, unless a benchmark is "maybe slower"
   counts: Bool,             // also print the exact counts behind each p-value
 }
 
@@ -172,7 +173,7 @@ fn run(options: Options) -> u8 {
       any report.render(assessments, _, _, _) returned text {
         assessments.map(one => one.benchmark) == benchmarks
           and io.printed() == text.bytes
-          and result == exit_code(assessments)
+          and result == exit_code(assessments, options.allow_unsettled)
       }
     }
   }
@@ -209,7 +210,7 @@ fn run(options: Options) -> u8 {
   }
 
   claim if succeeds and result == 0 {
-    any assess_each(_, _, _) returned alone { exit_code(alone) == 0 }
+    any assess_each(_, _, _) returned alone { exit_code(alone, options.allow_unsettled) == 0 }
   }
 
   thresholds = Thresholds { alpha: options.alpha, min_shift: options.min_shift }
@@ -232,7 +233,7 @@ fn run(options: Options) -> u8 {
     fail Failure { message: "the report is incomplete: {e}" }
   }
 
-  exit_code(assessments)
+  exit_code(assessments, options.allow_unsettled)
 }
 
 fn main() -> u8 {

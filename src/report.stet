@@ -135,7 +135,7 @@ fn exact_counts(comparison: Comparison) -> Text {
 fn summary(assessments: [Assessment]) -> Text {
   slower = assessments.count(one => one.is_slower())
   unsettled = assessments.count(one => not one.is_settled())
-  maybe_slower = assessments.count(one => one.comparison?.verdict == :maybe_slower)
+  maybe_slower = assessments.count(one => one.is_maybe_slower())
   total = assessments.size.with_noun("benchmark", "benchmarks")
   aside = if maybe_slower > 0 { " ({maybe_slower} maybe slower)" } else { "" }
   "{total}: {slower} slower, {unsettled} unsettled{aside}\n"
