@@ -15,6 +15,8 @@ GROWTH = Fraction(105, 100)
 MIRROR = {"SLOWER": "faster", "maybe slower": "maybe faster"}
 MIRROR |= {mirrored: found for found, mirrored in MIRROR.items()}
 
+exit_codes = set()  # The pairs that were seen, without --allow-unsettled and with it.
+
 
 def fewest(threshold):
     return next(n for n in itertools.count(1) if Fraction(2, math.comb(2 * n, n)) <= threshold)
@@ -179,6 +181,12 @@ def check(benchmarks, stated, suite_size=None):
     aside = f" ({maybe} maybe slower)" if maybe else ""
     assert summary == f"{len(rows)} benchmarks: {slower} slower, {unsettled} unsettled{aside}\n", summary
     assert result.returncode == (1 if slower else 3 if unsettled else 0), result
+
+    allowed = subprocess.run(command + ["--allow-unsettled"], capture_output=True, text=True)
+    assert (allowed.stdout, allowed.stderr) == (result.stdout, result.stderr), allowed
+    slower_alone = any(verdict(*sides) == "SLOWER" for sides in benchmarks.values())
+    assert allowed.returncode == (1 if slower else 3 if slower_alone else 0), allowed
+    exit_codes.add((result.returncode, allowed.returncode))
     return {row[0]: row for row in rows}
 
 
@@ -225,3 +233,4 @@ for _ in range(20):
         for name, row in check({name: benchmarks[name] for name in part}, stated, len(names)).items():
             assert row[-1] in (whole[name][-1], f"maybe {whole[name][-1].lower()}"), (row, whole[name])
 assert len(reached) == 7
+assert exit_codes == {(0, 0), (1, 1), (3, 0), (3, 3)}, exit_codes

@@ -69,11 +69,21 @@ suite 0 > before
 suite 30 > after
 expect_exit 3 --suite before after
 expect_text 'among 10000 benchmarks that may be luck. Try 11 repetitions on each side.'
+
+# Some of those are maybe slower, which isn't allowed. The other way round, they're maybe faster.
+mv out strict
+expect_exit 3 --suite --allow-unsettled before after
+cmp strict out
+expect_exit 0 --suite --allow-unsettled after before
+expect_text 'maybe faster'
+
 expect_exit 3 --suite-size 1000000 --alpha 0.000000001 before after
 expect_text 'Try 28 repetitions on each side.'
 
 # A report that's lost is an error, even if its news was good.
-code=0
-"$PROGRAM" short short > /dev/full 2> out || code=$?
-[ "$code" = 2 ] || { echo "a lost report: exit code $code, not 2"; exit 1; }
-expect_text 'the report is incomplete'
+for option in '' --allow-unsettled; do
+  code=0
+  "$PROGRAM" $option short short > /dev/full 2> out || code=$?
+  [ "$code" = 2 ] || { echo "a lost report: exit code $code, not 2"; exit 1; }
+  expect_text 'the report is incomplete'
+done
