@@ -151,6 +151,7 @@ could still pass, by a coincidence of about one in two billion, or if they were 
   fewer than 1/alpha divisions, or with a size threshold of 0. Nor does it come from timings that
   show a coarse clock by the rule in NOTES.md, though that rule doesn't find every coarse clock.
 - Once the report is written, the exit code is 1 exactly when some benchmark is slower by those rules.
+  With `--allow-unsettled`, it's 0 exactly when none would be slower if it were judged alone.
 
 **Proved, whatever Go answers:**
 - A benchmark is only slower if most of its pairs grew by the size threshold, only faster if most
@@ -165,11 +166,14 @@ could still pass, by a coincidence of about one in two billion, or if they were 
   have it, its verdict. The proof stops where the rows are handed to a library to be lined up.
 - A suite changes no verdict except to put "maybe" before it, and gives exit code 0 only if the
   benchmarks would get it when judged alone.
-- Given the verdicts, the exit code is 0 only if all are faster or unchanged, with no drift found.
+- Given the verdicts, the exit code is 1 exactly when one is slower, and is otherwise 0 or 3. Without
+  `--allow-unsettled`, it's 0 only if all are faster or unchanged, with no drift found. With it, it's 0
+  exactly when none is slower or maybe slower.
 
 **Only tested:**
 - That Go's counts are true, against brute force and a plain count, and that true ones pass the checks.
 - Which files, words and options are accepted, and the messages and exit code of an error.
+- That `--allow-unsettled` leaves the report's text, and any error, as they are without it.
 - Drift, the shift and the medians that are shown, how a p-value or a suite p is rounded and put in
   its column, the advice and the summary. test/model.py compares all of those with a brute-force
   model, on small benchmarks and small suites.

@@ -119,6 +119,13 @@ pub fn exit_code(assessments: [Assessment], allows_unsettled: Bool) -> u8 {
     }
   }
 
+  claim result is 0 | 1 | 3
+  claim if allows_unsettled {
+    (result != 0) == any one in assessments {
+      one.comparison is some(found) and found.verdict is :slower | :maybe_slower
+    }
+  }
+
   if assessments.any(one => one.is_slower()) { return 1 }
 
   // This would be a slowdown if it were judged alone, and a suite mustn't be what lets it pass.

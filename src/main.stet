@@ -87,6 +87,12 @@ spec fn slowed_down(benchmark: Benchmark, all: [Benchmark], options: Options) ->
   has_both_sides(benchmark) and wanted_verdict(benchmark, all, options, none) == :slower
 }
 
+spec fn is_slower_alone(benchmark: Benchmark, options: Options) -> Bool {
+  thresholds = Thresholds { alpha: options.alpha, min_shift: options.min_shift }
+  has_both_sides(benchmark)
+    and verdict_for(benchmark.before, benchmark.after, thresholds, none) == :slower
+}
+
 spec fn is_as_wanted(assessment: Assessment, all: [Benchmark], options: Options) -> Bool {
   benchmark = assessment.benchmark
   before = values(benchmark.before)
@@ -198,6 +204,13 @@ fn run(options: Options) -> u8 {
   claim if succeeds and go_counted_truly() {
     any input.pair_up(_, _) returned benchmarks {
       (result == 1) == any one in benchmarks { slowed_down(one, benchmarks, options) }
+    }
+  }
+
+  // **--allow-unsettled passes every build but one with a slowdown,** which no suite can excuse.
+  claim if succeeds and go_counted_truly() and options.allow_unsettled {
+    any input.pair_up(_, _) returned benchmarks {
+      (result != 0) == any one in benchmarks { is_slower_alone(one, options) }
     }
   }
 
