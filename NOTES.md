@@ -5,7 +5,8 @@
   code stays 3. The option is meant to pass whatever is unsettled, but such a benchmark is SLOWER
   outside a suite. If it passed, adding `--suite` would turn exit code 1 into 0, against rule 9, even
   for a tenfold slowdown with too few repetitions. The price is that luck alone often makes something
-  "maybe slower" in a large, noisy suite, and that build is still stopped. To pass it, rule 9 has to go.
+  "maybe slower" in a large, noisy suite, and that build is still stopped. With 200 benchmarks, 10+10
+  timings, 5% noise and no real change, 83 of 100 builds were. To pass them, rule 9 needs an exception.
 
 ## Rules that must always hold
 1. The arrangement counts add up to the exact number of ways to divide the samples, ties or not.
