@@ -125,45 +125,50 @@ its memory, set STET_FOREIGN_MB, and a count that needs more then crashes with e
 about 200 MB, Go may not start at all, which is exit code 2.
 
 ## What's proved, and what's only tested
-Nothing is proved about the Go that does the counting.
+Nothing is proved about the Go that does the counting, or about reading the command line. The proofs
+are about runs that end in a report, and it's only tested that good input gets one.
 
-**Checked on every count.** Go's counts must add up to the number of ways to divide the samples, and
-have the same fingerprint as the true distribution, or there's no report. It's proved that this number
-and this fingerprint are right, and that no p-value skips either check. Counts at the wrong totals
-could still pass, by a coincidence of about one in two billion, or if they were forged to.
+Below, a *division* is one way to deal a benchmark's timings into "before" and "after", with as many on
+each side as it really has.
+
+**Checked on every count.** Go's counts must add up to the number of divisions, and have the same
+checksum as the true counts, or there's no report. It's proved that this number and this checksum are
+right, and that no p-value skips either check. Wrong counts could still pass, by a coincidence of
+about one in two billion, or if they were forged to.
 
 **Proved, provided that Go's counts are true:**
 - Each p-value is the share of all divisions of that benchmark's timings that are at least as extreme
   as the real one.
 - A benchmark is slower, or faster, exactly when that p-value passes the evidence threshold and more
-  than half of its pairs of timings grew, or shrank, by the size threshold. In a suite, it's "maybe"
-  so unless its suite p passes too, and each suite p is exactly the one that Holm's rule gives.
+  than half of its pairs of timings grew, or shrank, by the size threshold. In a suite, its suite p
+  has to pass too, or else it's "maybe slower" or "maybe faster".
+- Each suite p is exactly the one that Holm's rule gives.
 - Swapping before and after mirrors each verdict, "maybe" ones included, with any tick or none. It
   keeps each suite p.
-- Stating a tick never changes which benchmarks are slower, faster, maybe so or "needs more".
-- Of all the ways to divide any timings, at most alpha are called slower or faster. That's the rate
-  of false alarms if your change did nothing and the machine was steady. In a suite, at most alpha
-  is the rate at which any benchmark at all is, however the benchmarks depend on each other.
+- Stating a tick never changes which benchmarks are slower, faster, "maybe" or "needs more".
+- If your change did nothing, the chance that a benchmark is called slower or faster is at most alpha.
+  In a suite, so is the chance that any benchmark at all is, however they depend on each other. Both
+  assume a steady machine, on which every division is equally likely.
 - A part of a suite never calls a benchmark slower or faster that the whole suite, with the same M,
   wouldn't.
-- "Unchanged" takes two tests that pass the evidence threshold: that the new timings fall short of
-  the old ones grown by the size threshold, and the reverse. So it never comes from samples with
-  fewer than 1/alpha divisions, or with a size threshold of 0. Nor does it come from timings that
-  show a coarse clock by the rule in NOTES.md, though that rule doesn't find every coarse clock.
-- Once the report is written, the exit code is 1 exactly when some benchmark is slower by those rules.
-  With `--allow-unsettled`, it's 0 exactly when none would be slower if it were judged alone.
+- "Unchanged" takes two tests that pass the evidence threshold: one against a slowdown of the size
+  threshold, and one against such a speedup. So it needs a size threshold above 0, and at least
+  1/alpha divisions. That's 20 by default, which even one timing against 19 has.
+- Timings that show a coarse clock by the rule in NOTES.md are never "unchanged". That rule doesn't
+  find every coarse clock.
+- The exit code is 1 exactly when some benchmark is slower by those rules. With `--allow-unsettled`,
+  it's 0 exactly when none would be slower if it were judged alone.
 
 **Proved, whatever Go answers:**
 - A benchmark is only slower if most of its pairs grew by the size threshold, only faster if most
   shrank by it, and never "unchanged" in either case. The same timings on both sides are never slower
-  or faster. These proofs stop at the functions that give one benchmark its verdict.
+  or faster. That's proved of each verdict as it's first decided, and not all the way to the report.
 - No benchmark is "unchanged" if the tick that you state is more than the size threshold of its
-  middle timing, or if you state none and all its timings are the same. Reading the tick from the
-  command line is only tested.
+  middle timing, or if you state none and all its timings are the same.
 - If both files are accepted, each benchmark in either is assessed once, with exactly the timings on
   its lines, in order and on the right side.
 - Each benchmark gets one row of the table, with its name, its numbers of timings and, if both files
-  have it, its verdict. The proof stops where the rows are handed to a library to be lined up.
+  have it, its verdict.
 - A suite changes no verdict except to put "maybe" before it, and gives exit code 0 only if the
   benchmarks would get it when judged alone.
 - Given the verdicts, the exit code is 1 exactly when one is slower, and is otherwise 0 or 3. Without
@@ -172,8 +177,10 @@ could still pass, by a coincidence of about one in two billion, or if they were 
 
 **Only tested:**
 - That Go's counts are true, against brute force and a plain count, and that true ones pass the checks.
-- Which files, words and options are accepted, and the messages and exit code of an error.
+- Which files and words are accepted, how options are read, and the messages and exit code of an error.
+- That a build with nothing slower or unsettled does exit with 0 without `--allow-unsettled`.
 - That `--allow-unsettled` leaves the report's text, and any error, as they are without it.
+- The word that's printed for each verdict, how the table is lined up, and what `--counts` prints.
 - Drift, the shift and the medians that are shown, how a p-value or a suite p is rounded and put in
   its column, the advice and the summary. test/model.py compares all of those with a brute-force
   model, on small benchmarks and small suites.
