@@ -46,3 +46,55 @@ These gaps, which you've already settled, all still exit with 0:
 - `30 30 30 30` against `31 31 31 31` is "unchanged" with `--tick 1`.
 - 40+40 timings are "unchanged" when a quarter of the new ones are ten times slower.
 - `100 120 140 160 180 200 220` is too short to show drift, and makes `100 101 99 100` "faster".
+
+## 2027-01-06, at 7df0f3c
+**No bug was found.** This review looked where the one above didn't.
+
+### What was tried
+- 200 larger random benchmarks, from 21+21 to 70+70 timings and as uneven as 3+400, against a new exact
+  model. They had counts on either side of 64 and 128 bits, drift in runs of over 100, and units from
+  1e-300 to 1e20. Every count, median, shift, p, drift, verdict, suggested number of repetitions and
+  exit code agreed.
+- A file that was replaced or rewritten over and over during 300 runs. No report mixed two versions.
+- 32 runs at once, a pause of 15 s while counting, four signals that end the program, and too few open
+  files. No run that was stopped passed, and no signal left Go running.
+- Running it through a link on the PATH, with no environment, and with each standard stream closed.
+  Odd paths, misspelled options, `--allow-unsettled=false` and a 17-digit size threshold.
+- UTF-16, CSV, decimal commas, Go's benchmark output and a comment after timings. All are refused.
+- 1+1,000,000 timings (6 s), a suite of 100,000 benchmarks (13 s), a timing of 100,000 digits, and
+  uneven sides of 40,000 pairs, the most that get no warning (up to 31 s).
+
+### For the owner to decide
+Each of these follows README.md or NOTES.md, but could hurt a user.
+
+1. **A stricter alpha can pass a build, by turning the drift check off.** Take
+   `x 100 110 120 130 140 150 160 170 180 190` against `x 105 106` five times. It's "faster" with drift
+   before, and exits with 3. With `--alpha 0.005` it's still "faster", but its drift is "too few", and
+   it exits with 0.
+2. **A long baseline takes minutes where seconds would do.** Take the 30,000 timings
+   1000000 + 2 × (7919i mod 30000) against the ten 1010001 + 5000i, with i from 0. After its warning,
+   the program took 128 s. Nothing ties, and plain Python does all three tests in 3 s, with the same
+   exact p. I stopped 5+100,000 at 100 s. You've accepted that a huge benchmark is warned about and
+   then counted, so I don't call it a bug, but it could share a ticket with item 3 above.
+3. **A machine that's steady within each run, but not between them, defeats `--suite`.** I drew 1,000
+   benchmarks with no real change, 20+20 timings, 1% noise within a run and 3% between runs. 125 were
+   SLOWER and 117 faster, and none showed drift. With as much noise, but all within the runs, none was
+   either. README.md assumes a steady machine, but doesn't advise alternating the two versions' runs.
+4. **A change that only adds noise is often called a shift, if its run is the shorter.** I drew 1,000
+   benchmarks of 40 timings with 1% noise against 4 with 20%, around the same time. Even with `--suite`,
+   58 were SLOWER and 65 faster. Rule 4 only covers a change that did nothing.
+5. **A broken or costlier benchmark can be "faster", with exit code 0.** Take `x 100 101` five times
+   against `x 0 0 0 0 500` twice, as from a harness that writes 0 for a failure. It's "infinitely
+   faster". And `x 100 101` ten times against `x 90 91 90 91 1000` four times is "10.98% faster", though
+   the total time is 2.7 times as long.
+6. **Joining files can hide a slowdown.** If one ends in `# done` with no line ending, the next one's
+   first line becomes part of that comment. With that on both sides, `y 10 11 12 13` against
+   `y 20 21 22 23` is left out with no warning, and the exit code is 0. And a line that begins with two
+   byte-order marks, as after an empty file that has one, keeps the second in its name. The table then
+   has two rows that look like `x`, "only before" and "only after", which `--allow-unsettled` passes.
+7. **A stated tick doesn't stop advice that can't lead to "unchanged".** With `--tick 1`, take
+   `x 8 9 10 11 12` repeated in both files. It's "needs more" at 10, 20 and 40 timings a side, and only
+   at 80 is it "coarse clock", though the tick was too long from the start.
+
+This gap, which you've already settled, still exits with 0: a baseline of 50 timings near 100, 400 near
+150 and 50 near 100 shows no drift, and makes ten timings near 120 "faster".
