@@ -1,0 +1,35 @@
+#!/usr/bin/env python3
+"""Holds the built program to the time and memory that README.md promises. Only Go's memory is capped."""
+import os
+import subprocess
+
+
+def report(before, after, seconds, megabytes):
+    """Returns the exit code and the report. The program checks each count before it gives one."""
+    for path, timings in [("before", before), ("after", after)]:
+        with open(path, "w") as file:
+            print("x", *timings, file=file)
+
+    result = subprocess.run(
+        [os.environ["PROGRAM"], "before", "after"],
+        env=os.environ | {"STET_FOREIGN_MB": str(megabytes)},
+        timeout=seconds,
+        capture_output=True,
+        text=True,
+    )
+    assert result.returncode in (0, 1, 3), (result.returncode, result.stderr[:300])
+    assert "may need much time and memory" in result.stderr, result
+    return result.returncode, result.stdout
+
+
+# One second's worth of a 2 ms benchmark.
+assert report([2] * 499 + [3], [3] * 498 + [4] * 2, seconds=10, megabytes=1000) == (
+    1,
+    "benchmark     runs  before  after          shift         p  drift  verdict\n"
+    "x          500+500       2      3  50.00% slower  3.7e-297  no     SLOWER\n"
+    "\n"
+    "1 benchmark: 1 slower, 0 unsettled\n",
+)
+
+code, printed = report([2] * 351 + [3] * 149, [2] * 338 + [3] * 162, seconds=60, megabytes=4000)
+assert code == 3 and "0.413  no     coarse clock" in printed, printed
