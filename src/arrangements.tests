@@ -61,3 +61,12 @@ test "counts of several words, in rows of several runs, match a plain count" {
   ranks = List.filled_by(75, at => if at < 60 { at - at % tie_size } else { at })
   expect counted(ranks, chosen) == counted_plainly(ranks, chosen)
 }
+
+type TieSize = Int where 1 <= it <= 24
+type Ties = List<(Rank, TieSize)> where it.size <= 5
+
+test "a few large groups of ties match a plain count" (ties: Ties, size: u8) {
+  ranks = ties.flat_map(((rank, tie_size)) => List.filled(tie_size, Int(rank)))
+  chosen = Int(size) % (ranks.size + 1)
+  expect counted(ranks, chosen) == counted_plainly(ranks, chosen)
+}

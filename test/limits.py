@@ -1,6 +1,7 @@
 #!/usr/bin/env python3
 """Holds the built program to the time and memory that README.md promises. Only Go's memory is capped."""
 import os
+import random
 import subprocess
 
 
@@ -33,3 +34,22 @@ assert report([2] * 499 + [3], [3] * 498 + [4] * 2, seconds=10, megabytes=1000) 
 
 code, printed = report([2] * 351 + [3] * 149, [2] * 338 + [3] * 162, seconds=60, megabytes=4000)
 assert code == 3 and "0.413  no     coarse clock" in printed, printed
+
+
+def draw_run(rng, values):
+    size = rng.choice([500, rng.randint(400, 500)])
+    cut = rng.choice([0, 1, size // 2, size - 2, rng.randint(0, size)])
+    return rng.sample(values, counts=[cut, size - cut], k=size)
+
+
+# Any two values in each file, in any shares. Four values in nearly equal shares are the most work.
+report([2] * 251 + [4] * 249, [3] * 247 + [5] * 252, seconds=60, megabytes=4000)
+rng = random.Random(1)
+for _ in range(10):
+    before, after = (draw_run(rng, rng.sample([0, 19, 20, 21, 22], 2)) for _ in range(2))
+    report(before, after, seconds=60, megabytes=4000)
+
+# A few strays leave as little to count, however many values they add.
+for _ in range(3):
+    before, after = ([tick] * 497 + rng.sample(range(4, 20), 3) for tick in (2, rng.randint(2, 3)))
+    report(before, after, seconds=10, megabytes=1000)
