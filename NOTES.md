@@ -9,7 +9,8 @@
   timings, 5% noise and no real change, 83 of 100 builds were. To pass them, rule 9 needs an exception.
 
 ## Rules that must always hold
-1. The arrangement counts add up to the exact number of ways to divide the samples, ties or not.
+1. Every count is exact and checked: the arrangement counts add up to the number of ways to divide the
+   samples, ties or not.
 2. A benchmark is called slower exactly when it passes both the evidence threshold and my size
    threshold. In a suite (`--suite` or `--suite-size`), it's the suite p that has to pass.
 3. Swapping before and after mirrors each verdict, "maybe" ones included, with any tick or none. It

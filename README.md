@@ -120,9 +120,14 @@ the tick. But these can pass as "unchanged":
 There's no limit on timings, but exact counting grows with about the fifth power of their number. One
 benchmark with 100 on each side takes a second, 200 take 25 s and 1 GB, and 250 take 70 s and 1.7 GB.
 Ten against 1,000 take half a second. Counting can take longer than these times: 200 tied timings on
-each side have taken 37 s. Past 40,000 pairs it warns you first. To cap
-its memory, set STET_FOREIGN_MB, and a count that needs more then crashes with exit code 101. Under
-about 200 MB, Go may not start at all, which is exit code 2.
+each side have taken 37 s.
+
+A coarse clock leaves less to count. Up to 500 timings on each side, with at most two different values
+in each file, get their report within a minute and 4 GB. The worst have taken 20 s and 500 MB.
+
+Past 40,000 pairs it warns you first, whatever the timings are. To cap its memory, set
+STET_FOREIGN_MB, and a count that needs more then crashes with exit code 101. Under about 200 MB, Go
+may not start at all, which is exit code 2.
 
 ## What's proved, and what's only tested
 Nothing is proved about the Go that does the counting, or about reading the command line. The proofs
@@ -177,6 +182,7 @@ about one in two billion, or if they were forged to.
 
 **Only tested:**
 - That Go's counts are true, against brute force and a plain count, and that true ones pass the checks.
+- The limits on time and memory that "How much it can count" promises.
 - Which files and words are accepted, how options are read, and the messages and exit code of an error.
 - That a build with nothing slower or unsettled does exit with 0 without `--allow-unsettled`.
 - That `--allow-unsettled` leaves the report's text, and any error, as they are without it.

@@ -3,6 +3,7 @@ package main
 
 import (
 	"context"
+	"maps"
 	"math/big"
 	"math/bits"
 	"slices"
@@ -64,10 +65,83 @@ func binomials(n, limit int) []*big.Int {
 	return ways
 }
 
-// Count goes through the groups of tied ranks from the lowest up. After each group, rows[size] has
-// the counts of the ways to choose that many of the samples so far.
-func Count(ctx context.Context, ranks []Int, chosen Int) []Tally {
-	ranks = slices.Sorted(slices.Values(ranks))
+// A group is all the samples that share a rank. ways[k] is the number of ways to choose k of them.
+type group struct {
+	rank, size Int
+	ways       []*big.Int
+}
+
+// groupTies takes sorted ranks.
+func groupTies(ranks []Int, chosen Int) []group {
+	var groups []group
+	for len(ranks) > 0 {
+		size, _ := slices.BinarySearch(ranks, ranks[0]+1)
+		groups = append(groups, group{ranks[0], size, binomials(size, min(size, chosen))})
+		ranks = ranks[size:]
+	}
+	return groups
+}
+
+// A pattern says how many samples are chosen from each group. Two values in each file make at most
+// four groups, and for so few, even rows take a step for each pattern. With more groups, patterns are
+// few if they don't outnumber the pairs of timings, which finding the shift has to sort anyway.
+func hasFewPatterns(groups []group, chosen, pairs Int) bool {
+	// The share of the largest group follows from those of the others.
+	patterns, largest := 1.0, 0
+	for _, group := range groups {
+		patterns *= float64(min(group.size, largest, chosen) + 1)
+		largest = max(largest, group.size)
+	}
+	return len(groups) <= 4 || patterns <= float64(pairs)
+}
+
+func sizeOf(groups []group) (size Int) {
+	for _, group := range groups {
+		size += group.size
+	}
+	return size
+}
+
+// countByHalves joins each choice from one half of the groups with each from the other. It takes a
+// step for each pattern at most, and unlike rows, keeps no room for totals that none reaches.
+func countByHalves(ctx context.Context, groups []group, chosen Int) []Tally {
+	if chosen == 0 {
+		return []Tally{{Total: 0, Count: big.NewInt(1)}}
+	}
+	if len(groups) == 1 {
+		return []Tally{{Total: chosen * groups[0].rank, Count: groups[0].ways[chosen]}}
+	}
+
+	low, high := groups[:len(groups)/2], groups[len(groups)/2:]
+	counts := map[Int]*big.Int{}
+	var product big.Int
+	for size := max(chosen-sizeOf(high), 0); size <= min(chosen, sizeOf(low)); size++ {
+		if ctx.Err() != nil {
+			return nil // The caller has gone, and won't see this.
+		}
+		rests := countByHalves(ctx, high, chosen-size)
+		for _, first := range countByHalves(ctx, low, size) {
+			for _, rest := range rests {
+				count := counts[first.Total+rest.Total]
+				if count == nil {
+					count = new(big.Int)
+					counts[first.Total+rest.Total] = count
+				}
+				count.Add(count, product.Mul(first.Count, rest.Count))
+			}
+		}
+	}
+
+	var tallies []Tally
+	for _, total := range slices.Sorted(maps.Keys(counts)) {
+		tallies = append(tallies, Tally{Total: total, Count: counts[total]})
+	}
+	return tallies
+}
+
+// countByRows goes through the groups of tied ranks from the lowest up. After each group, rows[size]
+// has the counts of the ways to choose that many of the samples so far.
+func countByRows(ctx context.Context, ranks []Int, groups []group, chosen Int) []Tally {
 	step := commonStep(ranks)
 
 	// The first slot of rows[size] is for the total lowest[size], and the slots are step apart.
@@ -89,14 +163,13 @@ func Count(ctx context.Context, ranks []Int, chosen Int) []Tally {
 		rows[size] = make(row, 0, ((highest-lowest[size])/step+1)*adder.slotWords)
 	}
 
-	for start, end := 0, 0; start < len(ranks); start = end {
+	end := 0
+	for _, group := range groups {
 		if ctx.Err() != nil {
 			return nil // The caller has gone, and won't see this.
 		}
-		for end < len(ranks) && ranks[end] == ranks[start] {
-			end++
-		}
-		ways := binomials(end-start, min(end-start, chosen))
+		start := end
+		end += group.size
 
 		// A smaller choice can't be completed from the samples that remain. Leaving those out is
 		// also what keeps each count within its slot.
@@ -104,10 +177,10 @@ func Count(ctx context.Context, ranks []Int, chosen Int) []Tally {
 
 		// Going down means that each row is read before this group is added to it.
 		for size := min(chosen, end); size >= smallest; size-- {
-			for taken := max(size-start, 1); taken <= min(size, end-start); taken++ {
+			for taken := max(size-start, 1); taken <= min(size, group.size); taken++ {
 				rest := size - taken
-				firstSlot := (lowest[rest] + taken*ranks[start] - lowest[size]) / step
-				rows[size] = adder.add(rows[size], firstSlot, rows[rest], ways[taken])
+				firstSlot := (lowest[rest] + taken*group.rank - lowest[size]) / step
+				rows[size] = adder.add(rows[size], firstSlot, rows[rest], group.ways[taken])
 			}
 		}
 		clear(rows[:smallest])
@@ -122,4 +195,18 @@ func Count(ctx context.Context, ranks []Int, chosen Int) []Tally {
 		}
 	}
 	return tallies
+}
+
+// If the ranks span no more steps than this, rows have few empty slots, and are quicker than halves.
+const narrowSpan = 16
+
+// Count picks the way of counting that suits the ranks.
+func Count(ctx context.Context, ranks []Int, chosen Int) []Tally {
+	ranks = slices.Sorted(slices.Values(ranks))
+	groups := groupTies(ranks, chosen)
+	isWide := len(ranks) > 0 && ranks[len(ranks)-1]-ranks[0] > narrowSpan*commonStep(ranks)
+	if isWide && hasFewPatterns(groups, chosen, chosen*(len(ranks)-chosen)) {
+		return countByHalves(ctx, groups, chosen)
+	}
+	return countByRows(ctx, ranks, groups, chosen)
 }

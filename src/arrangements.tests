@@ -50,8 +50,14 @@ test "a hundred tied samples all give one total" {
 type Rank = Int where -6 <= it <= 6
 type Ranks = List<Rank> where it.size <= 11
 
+// Go counts ranks that are far apart in another way than those that are close together.
+fn spread(rank: Rank, is_wide: Bool) -> Int {
+  if is_wide { Int(rank).pow(3) } else { rank }
+}
+
 test "the counts match a visit to every arrangement" (drawn: Ranks) {
-  ranks = drawn.map(rank => Int(rank))
+  is_wide = each(false, true)
+  ranks = drawn.map(rank => spread(rank, is_wide))
   for chosen in 0..=ranks.size { expect counted(ranks, chosen) == enumerated(ranks, chosen) }
 }
 
@@ -66,7 +72,8 @@ type TieSize = Int where 1 <= it <= 24
 type Ties = List<(Rank, TieSize)> where it.size <= 5
 
 test "a few large groups of ties match a plain count" (ties: Ties, size: u8) {
-  ranks = ties.flat_map(((rank, tie_size)) => List.filled(tie_size, Int(rank)))
+  is_wide = each(false, true)
+  ranks = ties.flat_map(((rank, tie_size)) => List.filled(tie_size, spread(rank, is_wide)))
   chosen = Int(size) % (ranks.size + 1)
   expect counted(ranks, chosen) == counted_plainly(ranks, chosen)
 }

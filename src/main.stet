@@ -54,7 +54,7 @@ fn read_run(file: cli.File) -> Run {
   Run.parse(contents) catch e { fail Failure { message: "{file}: {e}" } }
 }
 
-// Beyond 200 timings on each side, counting takes minutes and gigabytes, and grows very fast.
+// Beyond 200 timings on each side, counting can take minutes and gigabytes, and grows very fast.
 const many_pairs = 200 * 200
 
 fn warn_if_large(benchmark: Benchmark) {

@@ -32,8 +32,9 @@ assert report([2] * 499 + [3], [3] * 498 + [4] * 2, seconds=10, megabytes=1000) 
     "1 benchmark: 1 slower, 0 unsettled\n",
 )
 
+# The twos come first, so both runs drift.
 code, printed = report([2] * 351 + [3] * 149, [2] * 338 + [3] * 162, seconds=60, megabytes=4000)
-assert code == 3 and "0.413  no     coarse clock" in printed, printed
+assert code == 3 and "0.413  both   coarse clock" in printed, printed
 
 
 def draw_run(rng, values):
