@@ -135,6 +135,34 @@ test "each fault in a file is named" with scenarios {
   })
 }
 
+test "several byte-order marks don't hide a slowdown" with scenarios {
+  before = "\u{feff}\u{feff}x 10 11\n\u{feff}\u{feff}\u{feff}# in\u{a0}ms\nx 12 13\n"
+  printed = """
+    benchmark  runs  before  after          shift       p  drift    verdict
+    x           4+4    11.5   21.5  83.33% slower  0.0286  too few  SLOWER
+
+    1 benchmark: 1 slower, 0 unsettled
+    """
+  with_files(before, "x 20 21 22 23\n", () => {
+    expect run_command("--allow-unsettled before after") == reported(1, printed)
+  })
+}
+
+test "a no-break space after a name is refused" with scenarios {
+  with_files("x\u{a0}10 11 12 13\n", "x\u{a0}20 21 22 23\n", () => {
+    expect run_command("--allow-unsettled before after")
+      == refusal("before: line 1: the character U+00A0 isn't allowed here")
+  })
+}
+
+test "a file that was joined to the end of a comment is refused" with scenarios {
+  ending = "x 100 101 102 103\n# done"
+  with_files(ending + "\u{feff}y 10 11 12 13\n", ending + "\u{feff}y 20 21 22 23\n", () => {
+    expect run_command("before after")
+      == refusal("before: line 2: the character U+FEFF isn't allowed here")
+  })
+}
+
 test "no counts give no verdicts" with scenarios {
   Arrangements.count.answer_next(:malformed)
   with_files(steady, slowed, () => {
