@@ -6,8 +6,21 @@ import ./file_format { Number, lines_of, number_in, numbers_for }
 // A timing exactly as it was written: `digits` divided by 10 to the power `places`.
 pub type Reading { digits: Nat, pub readonly places: Int }
 
+const byte_order_mark = '\u{feff}'
+
+// These look like a space or like nothing, but don't separate words.
+fn is_invisible(c: Char) -> Bool {
+  c == byte_order_mark
+    or c is '\u{b}' | '\u{85}' | '\u{a0}' | '\u{1680}' | '\u{2000}'..='\u{200b}'
+    or c is '\u{2028}' | '\u{2029}' | '\u{202f}' | '\u{205f}' | '\u{3000}'
+}
+
 // The timings in one file, by benchmark, in the order that they were taken.
 pub type Run { readings: Map<Text, List<Reading>> }
+  // **No name hides a character,** which would part it from the same name in the other file.
+  claim every name, _ in @readings {
+    every c in name.char_list() { not is_invisible(c) }
+  }
 
 pub spec fn Reading.number(self) -> Number { Number { digits: @digits.value(), places: @places } }
 
