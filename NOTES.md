@@ -27,6 +27,8 @@
 10. A part of a suite never calls a benchmark slower or faster that the whole suite wouldn't.
 11. `--allow-unsettled` changes nothing in the report.
 12. A build that exits with 1 or 2 without `--allow-unsettled` exits with the same code with it.
+13. Byte-order marks at a line's start never change a report, and no accepted name holds one, or any
+    other character that README.md forbids.
 
 ## Other rules
 - Outside a suite, the evidence threshold is for each benchmark, so a verdict never depends on which
@@ -39,8 +41,9 @@
 - A huge benchmark is warned about, and then counted.
 - A slowdown in a minority of repetitions needn't block a build.
 - Benchmarks are listed in the byte order of their names.
-- A line ends with LF, CR LF or CR. Any line may begin with a byte-order mark, so files can be joined.
-- Spaces, tabs and form feeds separate words. Any other space, such as a no-break one, is part of a word.
+- A line ends with LF, CR LF or CR. Spaces, tabs and form feeds separate words, and may come before the
+  `#` of a comment.
+- Of a line's faults, bad UTF-8 is reported first, and then a forbidden character.
 - Timings are read exactly, so `1.5` ties with `15e-1`. They may be zero, but have no sign, and an
   exponent is from -999 to 999. A name can't be a number, even `-1` or `1e1000`, and a file with no
   timings is an error.

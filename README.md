@@ -28,6 +28,11 @@ Each line of a file is a benchmark's name and one or more timings, such as `12`,
 in the order that they were taken. A name may have several lines. Both files have to use the same
 unit, which isn't written. Blank lines, and those that begin with `#`, are skipped.
 
+So that files can be joined, any byte-order marks (U+FEFF) at the very start of a line are skipped. One
+anywhere else is an error, even in a comment. Except in a comment, so is each of these, which look like
+a space or like nothing: U+000B, U+0085, U+00A0, U+1680, U+2000 to U+200B, U+2028, U+2029, U+202F,
+U+205F and U+3000. The error gives the file, the line and its first forbidden character.
+
 | Option | Default | Meaning |
 |-|-|-|
 | `--alpha P` | 0.05 | The evidence threshold: the largest p-value that counts |
@@ -171,7 +176,9 @@ about one in two billion, or if they were forged to.
 - No benchmark is "unchanged" if the tick that you state is more than the size threshold of its
   middle timing, or if you state none and all its timings are the same.
 - If both files are accepted, each benchmark in either is assessed once, with exactly the timings on
-  its lines, in order and on the right side.
+  its lines, in order and on the right side. Byte-order marks at a line's start make no difference to
+  that.
+- No accepted name holds a character that `is_invisible` in src/input.stet lists.
 - Each benchmark gets one row of the table, with its name, its numbers of timings and, if both files
   have it, its verdict.
 - A suite changes no verdict except to put "maybe" before it, and gives exit code 0 only if the
@@ -183,6 +190,8 @@ about one in two billion, or if they were forged to.
 **Only tested:**
 - That Go's counts are true, against brute force and a plain count, and that true ones pass the checks.
 - The limits on time and memory that "How much it can count" promises.
+- That `is_invisible` lists just the forbidden characters, and that marks at a line's start never
+  change whether a file is accepted.
 - Which files and words are accepted, how options are read, and the messages and exit code of an error.
 - That a build with nothing slower or unsettled does exit with 0 without `--allow-unsettled`.
 - That `--allow-unsettled` leaves the report's text, and any error, as they are without it.

@@ -18,16 +18,13 @@ pub spec fn number_in(word: [u8]) -> Number {
 
 pub spec fn without_marks(line: [u8]) -> [u8] {
   decreases line.size
+
   if line.strip_prefix("\u{feff}") is some(rest) { without_marks(rest) } else { line }
 }
 
 // A line ends with LF, CR LF or CR, and may begin with any number of byte-order marks.
 pub spec fn lines_of(contents: [u8]) -> [[u8]] {
-  contents
-    .replace("\r\n", "\n")
-    .replace("\r", "\n")
-    .parts('\n')
-    .map(line => without_marks(line))
+  contents.replace("\r\n", "\n").replace("\r", "\n").parts('\n').map(line => without_marks(line))
 }
 
 // All that follows the name, unless the line is another benchmark's or a comment.

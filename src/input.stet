@@ -1,7 +1,8 @@
 // Reads files of timings, where each line is a benchmark's name and one or more of its timings.
 import big { Nat }
+import system
 import ./evidence { Timing, values }
-import ./file_format { Number, lines_of, number_in, numbers_for }
+import ./file_format { Number, lines_of, number_in, numbers_for, without_marks }
 
 // A timing exactly as it was written: `digits` divided by 10 to the power `places`.
 pub type Reading { digits: Nat, pub readonly places: Int }
@@ -15,12 +16,15 @@ fn is_invisible(c: Char) -> Bool {
     or c is '\u{2028}' | '\u{2029}' | '\u{202f}' | '\u{205f}' | '\u{3000}'
 }
 
+spec fn is_visible(word: Str) -> Bool {
+  opaque
+  every c in word.char_list() { not is_invisible(c) }
+}
+
 // The timings in one file, by benchmark, in the order that they were taken.
 pub type Run { readings: Map<Text, List<Reading>> }
   // **No name hides a character,** which would part it from the same name in the other file.
-  claim every name, _ in @readings {
-    every c in name.char_list() { not is_invisible(c) }
-  }
+  claim every name, _ in @readings { is_visible(name) }
 
 pub spec fn Reading.number(self) -> Number { Number { digits: @digits.value(), places: @places } }
 
@@ -36,6 +40,7 @@ pub spec fn Run.is_read_from(self, contents: [u8]) -> Bool {
 
 pub type InputError =
   | not_utf8(line: Int)
+  | forbidden(line: Int, character: Char)
   | no_name(line: Int)
   | no_timing(line: Int)
   | bad_timing(line: Int, word: Text)
@@ -45,6 +50,10 @@ InputError is Shown {
   fn text(self) -> LogLine {
     match self {
       :not_utf8(line) => "line {line}: the text isn't UTF-8"
+      :forbidden(line, character) => {
+        code = system.unquoted_line(Int(character).hex(4).upper_ascii())
+        "line {line}: the character U+{code} isn't allowed here"
+      }
       :no_name(line) => "line {line}: expected a benchmark's name before the timings"
       :no_timing(line) => "line {line}: expected a timing after the benchmark's name"
       :bad_timing(line, word) => "line {line}: expected a timing such as 12.5, but found: {word}"
@@ -86,12 +95,40 @@ fn is_number(word: Str) -> Bool {
   true
 }
 
-// Any line may begin with a byte-order mark, since files may have been joined.
+// Any line may begin with byte-order marks, since files may have been joined.
+fn skip_marks(line: [u8]) -> List<u8> {
+  claim result == without_marks(line)
+
+  var rest = line
+  while rest.strip_prefix("\u{feff}") is some(shorter) {
+    invariant without_marks(rest) == without_marks(line)
+
+    rest = shorter
+  }
+
+  copy rest
+}
+
 fn split_lines(contents: [u8]) -> List<List<u8>> {
   claim result == lines_of(contents)
 
   plain = contents.replace("\r\n", "\n").replace("\r", "\n")
-  plain.split('\n').map(line => copy (line.strip_prefix("\u{feff}") else line))
+  plain.split('\n').map(line => skip_marks(line))
+}
+
+// A mark in a comment is where another file was joined on, whose first line would be lost.
+fn first_forbidden(words: [Str], is_comment: Bool) -> Char? {
+  claim if result is none and not is_comment {
+    every word in words { is_visible(word) }
+  }
+
+  for word in words {
+    for c in word.char_list() {
+      if c == byte_order_mark or (is_invisible(c) and not is_comment) { return c }
+    }
+  }
+
+  none
 }
 
 pub fn Run.parse(contents: [u8]) -> Run {
@@ -101,6 +138,7 @@ pub fn Run.parse(contents: [u8]) -> Run {
   lines = split_lines(contents)
   var readings = Map<Text, List<Reading>>()
   for at, bytes in lines {
+    invariant every known, _ in readings { is_visible(known) }
     invariant every other: Text {
       Run { readings }.numbers(other) == numbers_for(lines[..at], other)
     }
@@ -110,7 +148,9 @@ pub fn Run.parse(contents: [u8]) -> Run {
     text = bytes.utf8() else fail InputError.not_utf8(line)
     words = text.words().list()
     name = words.first() else continue
-    if name.starts_with("#") { continue }
+    is_comment = name.starts_with("#")
+    if first_forbidden(words, is_comment) is some(c) { fail InputError.forbidden(line, c) }
+    if is_comment { continue }
 
     // Taking a number for a name would lose a timing without a word.
     if is_number(name) { fail InputError.no_name(line) }
