@@ -54,3 +54,13 @@ for _ in range(10):
 for _ in range(3):
     before, after = ([tick] * 497 + rng.sample(range(4, 20), 3) for tick in (2, rng.randint(2, 3)))
     report(before, after, seconds=10, megabytes=1000)
+
+# A long baseline and a short run, with no tie in any of the three tests.
+baseline = [1_000_000 + 2 * (7919 * i % 30_000) for i in range(30_000)]
+short = [1_010_001 + 5000 * i for i in range(10)]
+for sides, row in [
+    ((baseline, short), "30000+10  1029999  1032501  0.24% slower  0.653  no     unchanged"),
+    ((short, baseline), "10+30000  1032501  1029999  0.24% faster  0.653  no     unchanged"),
+]:
+    code, printed = report(*sides, seconds=15, megabytes=1000)
+    assert code == 0 and row in printed, printed
