@@ -77,3 +77,25 @@ test "a few large groups of ties match a plain count" (ties: Ties, size: u8) {
   chosen = Int(size) % (ranks.size + 1)
   expect counted(ranks, chosen) == counted_plainly(ranks, chosen)
 }
+
+type Gap = Int where 1 <= it <= 3
+type Samples = Int where 0 <= it <= 24
+
+test "evenly spaced ranks match a plain count, as do those with one out of place" (
+  lowest: Rank,
+  gap: Gap,
+  samples: Samples,
+  size: u8,
+  moved: u8,
+) {
+  var ranks = List.filled_by(samples, at => lowest + at * gap)
+  if samples > 0 { ranks[Int(moved) % samples] += each(0, 1, gap, -gap) }
+  chosen = Int(size) % (samples + 1)
+  expect counted(ranks, chosen) == counted_plainly(ranks, chosen)
+}
+
+test "counts of several words, with no ties, match a plain count" {
+  ranks = List.filled_by(75, at => 2 * at - 74)
+  chosen = each(30, 45)
+  expect counted(ranks, chosen) == counted_plainly(ranks, chosen)
+}

@@ -64,3 +64,9 @@ for sides, row in [
 ]:
     code, printed = report(*sides, seconds=15, megabytes=1000)
     assert code == 0 and row in printed, printed
+
+# Any timings of that size. These are all odd, and so 5% more than one is never another.
+for size in 10, rng.randint(5, 9):
+    spread = rng.choice([10**5, 10**12])
+    pool = rng.sample(range(1_000_001, 1_000_000 + spread, 2), 30_000 + size)
+    report(*rng.sample([pool[:size], pool[size:]], 2), seconds=15, megabytes=1000)
