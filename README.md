@@ -122,13 +122,17 @@ the tick. But these can pass as "unchanged":
 - A coarse clock in only one file, as in `2 2 1 2` against `1.98 2.01 2.02 1.99`.
 
 ## How much it can count
-There's no limit on timings, but exact counting grows with about the fifth power of their number. One
-benchmark with 100 on each side takes a second, 200 take 25 s and 1 GB, and 250 take 70 s and 1.7 GB.
-Ten against 1,000 take half a second. Counting can take longer than these times: 200 tied timings on
-each side have taken 37 s.
+There's no limit on timings, but if any of them tie, exact counting grows with about the fifth power of
+their number. One benchmark with 100 on each side takes a second, 200 take 25 s and 1 GB, and 250 take
+70 s and 1.7 GB. Ten against 1,000 take half a second. Counting can take longer than these times: 200
+tied timings on each side have taken 37 s.
 
-A coarse clock leaves less to count. Up to 500 timings on each side, with at most two different values
-in each file, get their report within a minute and 4 GB. The worst have taken 20 s and 500 MB.
+It's much quicker if none of the three tests has a tie: no two timings are the same, and none is more
+than one of the other file's by exactly the size threshold. Then ten against 30,000 get their report
+within 15 seconds, either way round, and have taken one. 500 on each side have taken 12 s.
+
+A coarse clock leaves less to count, too. Up to 500 timings on each side, with at most two different
+values in each file, get their report within a minute and 4 GB. The worst have taken 20 s and 500 MB.
 
 Past 40,000 pairs it warns you first, whatever the timings are. To cap its memory, set
 STET_FOREIGN_MB, and a count that needs more then crashes with exit code 101. Under about 200 MB, Go

@@ -141,9 +141,7 @@ func countByHalves(ctx context.Context, groups []group, chosen Int) []Tally {
 
 // countByRows goes through the groups of tied ranks from the lowest up. After each group, rows[size]
 // has the counts of the ways to choose that many of the samples so far.
-func countByRows(ctx context.Context, ranks []Int, groups []group, chosen Int) []Tally {
-	step := commonStep(ranks)
-
+func countByRows(ctx context.Context, ranks []Int, groups []group, step, chosen Int) []Tally {
 	// The first slot of rows[size] is for the total lowest[size], and the slots are step apart.
 	lowest := make([]Int, chosen+1)
 	for size := 1; size <= chosen; size++ {
@@ -197,6 +195,37 @@ func countByRows(ctx context.Context, ranks []Int, groups []group, chosen Int) [
 	return tallies
 }
 
+// countEvenlySpaced is for ranks that are each a step above the last, as those of untied timings are.
+// Its counts are the coefficients of a polynomial in q, the Gaussian binomial: the product of
+// (1 - q^(others+size)) / (1 - q^size) for each size from 1 to chosen.
+func countEvenlySpaced(ctx context.Context, ranks []Int, step, chosen Int) []Tally {
+	others := len(ranks) - chosen
+	counts := make([]big.Int, chosen*others+1)
+	counts[0].SetInt64(1)
+	lowest := 0
+	for size := 1; size <= chosen; size++ {
+		if ctx.Err() != nil {
+			return nil // The caller has gone, and won't see this.
+		}
+		lowest += ranks[size-1]
+
+		// Each division is exact, and leaves a polynomial of this degree.
+		degree := size * others
+		for at := degree; at >= others+size; at-- {
+			counts[at].Sub(&counts[at], &counts[at-others-size])
+		}
+		for at := size; at <= degree; at++ {
+			counts[at].Add(&counts[at], &counts[at-size])
+		}
+	}
+
+	tallies := make([]Tally, len(counts))
+	for at := range counts {
+		tallies[at] = Tally{Total: lowest + at*step, Count: &counts[at]}
+	}
+	return tallies
+}
+
 // If the ranks span no more steps than this, rows have few empty slots, and are quicker than halves.
 const narrowSpan = 16
 
@@ -204,9 +233,17 @@ const narrowSpan = 16
 func Count(ctx context.Context, ranks []Int, chosen Int) []Tally {
 	ranks = slices.Sorted(slices.Values(ranks))
 	groups := groupTies(ranks, chosen)
-	isWide := len(ranks) > 0 && ranks[len(ranks)-1]-ranks[0] > narrowSpan*commonStep(ranks)
-	if isWide && hasFewPatterns(groups, chosen, chosen*(len(ranks)-chosen)) {
-		return countByHalves(ctx, groups, chosen)
+	step, span := commonStep(ranks), 0
+	if len(ranks) > 0 {
+		span = (ranks[len(ranks)-1] - ranks[0]) / step
 	}
-	return countByRows(ctx, ranks, groups, chosen)
+
+	switch {
+	case len(groups) == len(ranks) && span == len(ranks)-1:
+		return countEvenlySpaced(ctx, ranks, step, chosen)
+	case span > narrowSpan && hasFewPatterns(groups, chosen, chosen*(len(ranks)-chosen)):
+		return countByHalves(ctx, groups, chosen)
+	default:
+		return countByRows(ctx, ranks, groups, step, chosen)
+	}
 }
