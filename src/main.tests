@@ -287,6 +287,52 @@ test "a tick of 0 means that the numbers are exact" with scenarios {
   })
 }
 
+test "with a tick of 0, a count that's always zero is settled like any other" with scenarios {
+  before = """
+    allocs 0 0 0 0 0 0 0 0 0 0
+    few 0 0
+    grew 0 0 0 0
+    mostly 0 0 0 0
+    """
+  after = """
+    allocs 0 0 0 0 0 0 0 0 0 0
+    few 0.0 0e3
+    grew 1 1 1 1
+    mostly 0 0 1 0
+    """
+  printed = """
+    benchmark   runs  before  after              shift       p  drift    verdict
+    allocs     10+10       0      0               none       1  no       unchanged
+    few          2+2       0      0               none       1  too few  needs more
+    grew         4+4       0      1  infinitely slower  0.0286  too few  SLOWER
+    mostly       4+4       0      0               none       1  too few  coarse clock
+
+    few: a change can't be shown or ruled out. Try 4 repetitions on each side.
+    mostly: the clock is too coarse to rule out a change. Time more work in each repetition.
+
+    4 benchmarks: 1 slower, 2 unsettled
+    """
+  with_files(before, after, () => {
+    expect run_command("--tick 0 before after") == reported(1, printed)
+  })
+}
+
+test "with any other tick, or none, timings that are all zero are a coarse clock" with scenarios {
+  zeros = "allocs 0 0 0 0 0 0 0 0 0 0\n"
+  printed = """
+    benchmark   runs  before  after  shift  p  drift  verdict
+    allocs     10+10       0      0   none  1  no     coarse clock
+
+    allocs: the clock is too coarse to rule out a change. Time more work in each repetition.
+
+    1 benchmark: 0 slower, 1 unsettled
+    """
+  with_files(zeros, zeros, () => {
+    expect run_command(each("--tick 0.001 ", "--tick 1e-999 ", "") + "before after")
+      == reported(3, printed)
+  })
+}
+
 test "a tick may be exactly the size threshold of the longer middle timing" with scenarios {
   before = """
     at 30 30 30 30
