@@ -317,6 +317,28 @@ test "with a tick of 0, a count that's always zero is settled like any other" wi
   })
 }
 
+type RunSize = Int where 1 <= it <= 10
+
+test "exact zeros get the report that ones would, whatever the options" (
+  sizes: (RunSize, RunSize),
+  alpha: WholePercent,
+  min_shift: u8,
+  is_suite: Bool,
+) with scenarios {
+  options = "--tick {each("0", "0.00", "0e7")} --alpha 0.{alpha.zero_pad(3)} --min-shift {min_shift}"
+    + if is_suite { " --suite-size 3 --counts" } else { "" }
+  with_files("a" + " 0".repeat(sizes.0), "a" + " 0.0".repeat(sizes.1), () => {
+    scenarios.write_file("old_ones", "a" + " 1".repeat(sizes.0))
+    scenarios.write_file("new_ones", "a" + " 1".repeat(sizes.1))
+    ones = run_command("{options} old_ones new_ones")
+
+    // Only the two medians differ.
+    expect ones.stdout.contains(" 1      1 ")
+    expect run_command("{options} before after")
+      == CommandResult { ..ones, stdout: ones.stdout.replace_first(" 1      1 ", " 0      0 ") }
+  })
+}
+
 test "with any other tick, or none, timings that are all zero are a coarse clock" with scenarios {
   zeros = "allocs 0 0 0 0 0 0 0 0 0 0\n"
   printed = """

@@ -200,6 +200,27 @@ pub proof fn a_tick_keeps_other_verdicts(
   claim if guessed == :too_coarse { stated == :too_coarse }
 }
 
+spec fn are_all(timings: [Timing], count: Int) -> Bool {
+  timings.size > 0 and every timing in timings { timing.value() == count }
+}
+
+// **An exact count of zero is judged like any other.**
+pub proof fn exact_zeros_are_judged_as_ones(
+  before: [Timing],
+  after: [Timing],
+  ones_before: [Timing],
+  ones_after: [Timing],
+  thresholds: Thresholds,
+  tick: Number,
+) {
+  require tick.digits == 0, are_all(before, 0), are_all(after, 0)
+  require are_all(ones_before, 1), ones_before.size == before.size
+  require are_all(ones_after, 1), ones_after.size == after.size
+
+  claim verdict_for(before, after, thresholds, tick)
+    == verdict_for(ones_before, ones_after, thresholds, tick)
+}
+
 pub spec fn Verdict.mirrored(self) -> Verdict {
   match self {
     :slower => :faster
