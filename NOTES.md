@@ -57,9 +57,11 @@
   exact values.
 - With any tick or none, the clock is guessed to be coarse if most timings are zero, or if some tie
   and the smallest gap between different ones is more than the size threshold of the middle timing.
+  The one exception is `--tick 0` with every timing zero.
   A gap of up to a fiftieth of that threshold is taken for a rounding error, and doesn't count.
   A coarse clock can still show a slowdown or a speedup.
-- Timings that are all zero get the advice to time more work, and not to state a tick.
+- Without `--tick 0`, timings that are all zero get the advice to time more work, and not to state a
+  tick.
 - The drift check compares a run's first half with its last, using at most 50 timings from each end.
   A run that's too short to check is shown as "too few", and doesn't make the benchmark unsettled.
 - The suggested number of repetitions is twice the smaller side, and at least the fewest that could

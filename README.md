@@ -105,6 +105,8 @@ reverse.
 ## Coarse clocks
 State your clock's tick with `--tick`, written as a timing is, such as `--tick 15.6`. If the files'
 clocks differ, give the longer tick. Give 0 if the numbers are exact, such as counts of instructions.
+Then a benchmark that's all zero in both files, as a count of allocations may be, gets the verdict and
+advice that it would if all were 1. One that's only mostly zero is still taken for a coarse clock.
 
 A benchmark that would be "unchanged" is "coarse clock" if the tick is more than the size threshold
 of its middle timing. That's the middle of both files' timings together, or the longer if there are
@@ -159,7 +161,8 @@ about one in two billion, or if they were forged to.
 - Each suite p is exactly the one that Holm's rule gives.
 - Swapping before and after mirrors each verdict, "maybe" ones included, with any tick or none. It
   keeps each suite p.
-- Stating a tick never changes which benchmarks are slower, faster, "maybe" or "needs more".
+- Stating a tick never changes which benchmarks are slower, faster or "maybe". Nor does it change which
+  are "needs more", except that with `--tick 0`, all zeros get the verdict that all ones would.
 - If your change did nothing, the chance that a benchmark is called slower or faster is at most alpha.
   In a suite, so is the chance that any benchmark at all is, however they depend on each other. Both
   assume a steady machine, on which every division is equally likely.

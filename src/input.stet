@@ -201,6 +201,12 @@ fn Run.readings_of(self, name: Text) -> List<Reading> {
   if @readings.get(name) is some(found) { found } else { [] }
 }
 
+pub fn Reading.is_zero(self) -> Bool {
+  claim result == (@number().digits == 0)
+
+  @digits.is_zero()
+}
+
 pub fn Reading.scaled(self, places: Int) -> Timing {
   claim result.value() == @number().scaled(places)
 

@@ -7,6 +7,7 @@ import ./fraction { Fraction }
 import ./holm { Holm, is_suite_p, passes_holm }
 import ./input { Benchmark }
 import ./p_value { PValue, fractions, limit_of }
+import ./resolution { is_exact_zero }
 import ./textbook { all_count, extreme_count }
 import ./verdict { Verdict, verdict_for }
 
@@ -193,8 +194,12 @@ pub proof fn a_tick_keeps_other_verdicts(
 ) {
   spec guessed = verdict_in_suite(before, after, thresholds, none, p_values, size)
   spec stated = verdict_in_suite(before, after, thresholds, tick, p_values, size)
-  claim every kept in [Verdict.slower, :faster, :maybe_slower, :maybe_faster, :needs_more] {
+  claim every kept in [Verdict.slower, :faster, :maybe_slower, :maybe_faster] {
     (stated == kept) == (guessed == kept)
+  }
+
+  claim if not is_exact_zero(values(before) + values(after), tick) {
+    (stated == :needs_more) == (guessed == :needs_more)
   }
 }
 

@@ -1,5 +1,6 @@
 // Gives a benchmark its verdict. Finding no change isn't enough to call it unchanged: the timings
 // have to rule one out.
+import big { Nat }
 import ./change {
   MinShift, Thresholds, hundred_percent, is_significant, passes_evidence, passes_rank_test,
   passes_size, times,
@@ -8,7 +9,7 @@ import ./distribution { go_counted_truly }
 import ./evidence { Evidence, Timing, values }
 import ./file_format { Number }
 import ./input { Reading }
-import ./resolution { Resolution, resolution_of }
+import ./resolution { Resolution, is_exact_zero, resolution_of }
 import ./textbook { all_count, lead_of }
 
 pub table Verdict | label: Str {
@@ -32,15 +33,23 @@ pub fn Verdict.hedged(self) -> Verdict {
 }
 
 // The timings after growing by `hundredths` of a percent, in ten-thousandths of their unit.
-spec fn grown_by(timings: [Timing], hundredths: Int) -> [Int] {
-  timings.map(timing => timing.value() * (10_000 + hundredths))
+// Zero grown by any share is still zero, so exact zeros are taken for ones.
+spec fn grown_by(timings: [Timing], hundredths: Int, clock: Resolution) -> [Int] {
+  timings.map(
+    timing => (if clock == :exact_zero { 1 } else { timing.value() }) * (10_000 + hundredths)
+  )
 }
 
 // The rank test shows that `to` falls short of `from` grown by the size threshold, and most pairs
 // of timings agree.
-pub spec fn growth_is_ruled_out(from: [Timing], to: [Timing], thresholds: Thresholds) -> Bool {
-  feared = grown_by(from, thresholds.min_shift.units)
-  seen = grown_by(to, 0)
+pub spec fn growth_is_ruled_out(
+  from: [Timing],
+  to: [Timing],
+  thresholds: Thresholds,
+  clock: Resolution,
+) -> Bool {
+  feared = grown_by(from, thresholds.min_shift.units, clock)
+  seen = grown_by(to, 0, clock)
   lead_of(feared, seen) < 0
     and passes_rank_test(feared, seen, thresholds.alpha)
     and not passes_size(from, to, thresholds.min_shift)
@@ -58,9 +67,9 @@ pub spec fn verdict_for(
   if is_proven and passes_size(after, before, thresholds.min_shift) { return :faster }
 
   clock = resolution_of(values(before) + values(after), thresholds.min_shift, tick)
-  is_bounded = growth_is_ruled_out(before, after, thresholds)
-    and growth_is_ruled_out(after, before, thresholds)
-  if is_bounded and clock == :fine { return :unchanged }
+  is_bounded = growth_is_ruled_out(before, after, thresholds, clock)
+    and growth_is_ruled_out(after, before, thresholds, clock)
+  if is_bounded and clock is :fine | :exact_zero { return :unchanged }
   if is_bounded and clock == :unknown { return :needs_tick }
   if is_bounded or clock == :reads_zero { :too_coarse } else { :needs_more }
 }
@@ -80,22 +89,37 @@ pub spec fn Findings.are_about(
   shift: MinShift,
   tick: Number?,
 ) -> Bool {
+  clock = resolution_of(values(before) + values(after), shift, tick)
   @direct.is_about(values(before), values(after))
-    and @against_slowdown.is_about(grown_by(before, shift.units), grown_by(after, 0))
-    and @against_speedup.is_about(grown_by(after, shift.units), grown_by(before, 0))
-    and @resolution == resolution_of(values(before) + values(after), shift, tick)
+    and @against_slowdown.is_about(grown_by(before, shift.units, clock), grown_by(after, 0, clock))
+    and @against_speedup.is_about(grown_by(after, shift.units, clock), grown_by(before, 0, clock))
+    and @resolution == clock
+}
+
+fn grow(timings: [Timing], hundredths: u64, clock: Resolution) -> List<Timing> {
+  claim values(result) == grown_by(timings, hundredths, clock)
+
+  factor = hundredths + hundred_percent
+  timings.map(timing => if clock == :exact_zero {
+    Nat.from_u64(factor)
+  } else {
+    times(timing, factor)
+  })
 }
 
 // Tests `to` against what `from` would be after growing by the size threshold. A significant
 // negative lead says that `to` falls short of that.
-fn weigh_against_growth(from: [Timing], to: [Timing], shift: MinShift) -> Evidence {
+fn weigh_against_growth(
+  from: [Timing],
+  to: [Timing],
+  shift: MinShift,
+  clock: Resolution,
+) -> Evidence {
   claim if succeeds and go_counted_truly() {
-    result.is_about(grown_by(from, shift.units), grown_by(to, 0))
+    result.is_about(grown_by(from, shift.units, clock), grown_by(to, 0, clock))
   }
 
-  grown = from.map(timing => times(timing, u64(shift.units) + hundred_percent))
-  seen = to.map(timing => times(timing, hundred_percent))
-  Evidence.of(grown, seen)
+  Evidence.of(grow(from, u64(shift.units), clock), grow(to, 0, clock))
 }
 
 pub fn Findings.of(before: [Timing], after: [Timing], shift: MinShift, tick: Reading?) -> Findings {
@@ -103,11 +127,12 @@ pub fn Findings.of(before: [Timing], after: [Timing], shift: MinShift, tick: Rea
     result.are_about(before, after, shift, tick?.number())
   }
 
+  resolution = Resolution.of(before, after, shift, tick)
   Findings {
     direct: Evidence.of(before, after),
-    against_slowdown: weigh_against_growth(before, after, shift),
-    against_speedup: weigh_against_growth(after, before, shift),
-    resolution: Resolution.of(before, after, shift, tick),
+    against_slowdown: weigh_against_growth(before, after, shift, resolution),
+    against_speedup: weigh_against_growth(after, before, shift, resolution),
+    resolution,
   }
 }
 
@@ -133,7 +158,7 @@ pub fn decide(
   }
 
   claim if result == :unchanged {
-    findings.resolution == :fine
+    findings.resolution is :fine | :exact_zero
       and not passes_size(before, after, thresholds.min_shift)
       and not passes_size(after, before, thresholds.min_shift)
   }
@@ -176,15 +201,16 @@ pub proof fn unchanged_takes_enough_data(
   claim all_count(values(before), values(after)) * thresholds.alpha.units >= 1_000_000_000
   claim thresholds.min_shift > 0
 
+  clock = resolution_of(values(before) + values(after), thresholds.min_shift, tick)
   textbook.the_real_division_counts(
-    grown_by(before, thresholds.min_shift.units),
-    grown_by(after, 0),
+    grown_by(before, thresholds.min_shift.units, clock),
+    grown_by(after, 0, clock),
   )
-  textbook.swapping_negates_the_lead(grown_by(before, 0), grown_by(after, 0))
+  textbook.swapping_negates_the_lead(grown_by(before, 0, clock), grown_by(after, 0, clock))
 }
 
-// **A tick never changes which benchmarks are slower or faster,** or need more repetitions. Nor
-// does a short one excuse a clock that the timings show to be coarse.
+// **A tick never changes which benchmarks are slower or faster.** Exact zeros aside, nor does it
+// change which need more repetitions, or excuse a clock that the timings show to be coarse.
 pub proof fn a_tick_keeps_other_verdicts(
   before: [Timing],
   after: [Timing],
@@ -193,11 +219,11 @@ pub proof fn a_tick_keeps_other_verdicts(
 ) {
   spec guessed = verdict_for(before, after, thresholds, none)
   spec stated = verdict_for(before, after, thresholds, tick)
-  claim every kept in [Verdict.slower, :faster, :needs_more] {
-    (stated == kept) == (guessed == kept)
+  claim every kept in [Verdict.slower, :faster] { (stated == kept) == (guessed == kept) }
+  claim if not is_exact_zero(values(before) + values(after), tick) {
+    (stated == :needs_more) == (guessed == :needs_more)
+      and if guessed == :too_coarse { stated == :too_coarse }
   }
-
-  claim if guessed == :too_coarse { stated == :too_coarse }
 }
 
 spec fn are_all(timings: [Timing], count: Int) -> Bool {
@@ -219,6 +245,17 @@ pub proof fn exact_zeros_are_judged_as_ones(
 
   claim verdict_for(before, after, thresholds, tick)
     == verdict_for(ones_before, ones_after, thresholds, tick)
+
+  shift = thresholds.min_shift
+  prove resolution_of(values(before) + values(after), shift, tick) == :exact_zero
+  prove resolution_of(values(ones_before) + values(ones_after), shift, tick) == :fine
+  prove grown_by(before, 0, :exact_zero) == grown_by(ones_before, 0, :fine)
+  prove grown_by(after, 0, :exact_zero) == grown_by(ones_after, 0, :fine)
+  prove grown_by(before, shift.units, :exact_zero) == grown_by(ones_before, shift.units, :fine)
+  prove grown_by(after, shift.units, :exact_zero) == grown_by(ones_after, shift.units, :fine)
+  prove not passes_size(before, after, shift) and not passes_size(after, before, shift)
+  prove not passes_size(ones_before, ones_after, shift)
+  prove not passes_size(ones_after, ones_before, shift)
 }
 
 pub spec fn Verdict.mirrored(self) -> Verdict {

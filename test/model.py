@@ -44,6 +44,9 @@ def rules_out_growth(before, after):
 
 
 def verdict(before, after, stated=None):
+    if stated is not None and Fraction(stated) == 0 and not any(before + after):
+        return verdict([100] * len(before), [100] * len(after), stated)  # Timings are in hundredths.
+
     _, extreme, count = rank_test(before, after)
     if Fraction(extreme, count) <= ALPHA and mostly_grew(before, after):
         return "SLOWER"
@@ -60,7 +63,7 @@ def verdict(before, after, stated=None):
     if stated is None and len(set(pool)) == 1:
         return "coarse clock"
     threshold = middle * (GROWTH - 1)
-    if stated is not None and Fraction(stated) * 100 > threshold:  # Timings are in hundredths.
+    if stated is not None and Fraction(stated) * 100 > threshold:
         return "coarse clock"
     gaps = [high - low for low, high in itertools.combinations(pool, 2)]
     tick = min((gap for gap in gaps if gap > threshold / 50), default=0)
