@@ -427,11 +427,56 @@ test "a long tick leaves the other verdicts alone" with scenarios {
     up          4+4       2      3  50.00% slower  0.0286  too few  SLOWER
 
     few: a change can't be shown or ruled out. Try 4 repetitions on each side.
+    few: the clock is too coarse to rule out a change. Time more work in each repetition.
 
     3 benchmarks: 1 slower, 1 unsettled
     """
   with_files(before, after, () => {
     expect run_command("--tick 1 before after") == reported(1, printed)
+  })
+}
+
+test "a long tick is pointed out after a request for repetitions, and before drift" with scenarios {
+  both = """
+    edge 16 18 20 22 24 16 18 20 22 24
+    warm 5 6 7 8 9 10 11 12 13 14
+    x 8 9 10 11 12 8 9 10 11 12
+    """
+  printed = """
+    benchmark   runs  before  after  shift  p  drift  verdict
+    edge       10+10      20     20   none  1  no     needs more
+    warm       10+10     9.5    9.5   none  1  both   needs more
+    x          10+10      10     10   none  1  no     needs more
+
+    edge: a change can't be shown or ruled out. Try 20 repetitions on each side.
+    warm: a change can't be shown or ruled out. Try 20 repetitions on each side.
+    warm: the clock is too coarse to rule out a change. Time more work in each repetition.
+    warm: the run before the change got 71.42% slower as it went. Repeat it on a steady machine.
+    warm: the run after the change got 71.42% slower as it went. Repeat it on a steady machine.
+    x: a change can't be shown or ruled out. Try 20 repetitions on each side.
+    x: the clock is too coarse to rule out a change. Time more work in each repetition.
+
+    3 benchmarks: 0 slower, 3 unsettled
+    """
+  with_files(both, both, () => {
+    expect run_command("--tick 1 before after") == reported(3, printed)
+  })
+}
+
+test "in a suite, a long tick is pointed out for needs more, and not for a maybe" with scenarios {
+  printed = """
+    benchmark  runs  before  after          shift       p  suite p  drift    verdict
+    x           4+4    11.5   21.5  83.33% slower  0.0286   0.0572  too few  maybe slower
+    y           2+2     5.5    5.5           none       1        1  too few  needs more
+
+    x: it looks slower, but among 2 benchmarks that may be luck. Try 8 repetitions on each side.
+    y: a change can't be shown or ruled out. Try 5 repetitions on each side.
+    y: the clock is too coarse to rule out a change. Time more work in each repetition.
+
+    2 benchmarks: 0 slower, 2 unsettled (1 maybe slower)
+    """
+  with_files("x 10 11 12 13\ny 5 6\n", "x 20 21 22 23\ny 6 5\n", () => {
+    expect run_command("--tick 2 --suite --allow-unsettled before after") == reported(3, printed)
   })
 }
 
