@@ -1,6 +1,7 @@
 // These tests run the real main, and the real Go, on a simulated machine.
 import big { Nat }
 import server/scenarios { CommandResult, run_command }
+import ./helpers { Tick, Ticks, numbers }
 
 fn with_files(before: Str, after: Str, scene: fn()) {
   scenarios.run(main, autostart: false, files: [("before", before), ("after", after)], scene)
@@ -477,6 +478,30 @@ test "in a suite, a long tick is pointed out for needs more, and not for a maybe
     """
   with_files("x 10 11 12 13\ny 5 6\n", "x 20 21 22 23\ny 6 5\n", () => {
     expect run_command("--tick 2 --suite --allow-unsettled before after") == reported(3, printed)
+  })
+}
+
+fn line_of(timings: [Int]) -> Text { "a" + timings.map(timing => " {timing}").join("") }
+
+// The tick is from 0 to 3, and the size threshold of the middle timing from 0.85 to 2.3.
+test "nobody is only asked for repetitions when their tick already rules out unchanged" (
+  old_ticks: Ticks,
+  new_ticks: Ticks,
+  stated: Tick?,
+  is_long_work: Bool,
+) with scenarios {
+  offset = if is_long_work { 40 } else { 17 }
+  before = numbers(old_ticks).map(tick => tick + offset)
+  after = numbers(new_ticks).map(tick => tick + offset)
+  pool = (before + after).sorted()
+  is_in_vain = stated is some(halves) and halves * 10 > pool[pool.size / 2]
+  option = if stated is some(halves) { "--tick {halves * 5}e-1 " } else { "" }
+  with_files(line_of(before), line_of(after), () => {
+    printed = run_command("{option}before after").stdout
+    if printed.contains("needs more") {
+      expect printed.contains("a: a change can't be shown or ruled out. Try")
+      expect printed.count("a: the clock is too coarse") == Int(is_in_vain)
+    }
   })
 }
 

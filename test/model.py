@@ -43,9 +43,15 @@ def rules_out_growth(before, after):
     return observed < 0 and Fraction(extreme, count) <= ALPHA and not mostly_grew(before, after)
 
 
+def has_long_tick(before, after, stated):
+    pool = sorted(before + after)
+    threshold = pool[len(pool) // 2] * (GROWTH - 1)
+    return stated is not None and Fraction(stated) * 100 > threshold  # Timings are in hundredths.
+
+
 def verdict(before, after, stated=None):
     if stated is not None and Fraction(stated) == 0 and not any(before + after):
-        return verdict([100] * len(before), [100] * len(after), stated)  # Timings are in hundredths.
+        return verdict([100] * len(before), [100] * len(after), stated)
 
     _, extreme, count = rank_test(before, after)
     if Fraction(extreme, count) <= ALPHA and mostly_grew(before, after):
@@ -62,9 +68,9 @@ def verdict(before, after, stated=None):
 
     if stated is None and len(set(pool)) == 1:
         return "coarse clock"
-    threshold = middle * (GROWTH - 1)
-    if stated is not None and Fraction(stated) * 100 > threshold:
+    if has_long_tick(before, after, stated):
         return "coarse clock"
+    threshold = middle * (GROWTH - 1)
     gaps = [high - low for low, high in itertools.combinations(pool, 2)]
     tick = min((gap for gap in gaps if gap > threshold / 50), default=0)
     return "coarse clock" if 0 in gaps and tick > threshold else "unchanged"
@@ -126,7 +132,7 @@ def report_on(name, before, after, stated, suite_size, suite_p):
         notes.append(f"a change can't be shown or ruled out. {ask}")
     if found == "coarse clock" and stated is None and len(set(before + after)) == 1 and before[0]:
         notes.append("every timing is the same, so the clock may be too coarse. State its tick with --tick.")
-    elif found == "coarse clock":
+    elif found == "coarse clock" or found == "needs more" and has_long_tick(before, after, stated):
         notes.append("the clock is too coarse to rule out a change. Time more work in each repetition.")
 
     drifts = {"before": drift(before), "after": drift(after)}
