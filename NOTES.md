@@ -62,6 +62,8 @@
   A coarse clock can still show a slowdown or a speedup.
 - Without `--tick 0`, timings that are all zero get the advice to time more work, and not to state a
   tick.
+- A "needs more" benchmark is only told to time more work for a stated tick, and not for a clock that's
+  guessed to be coarse. That line follows the request for repetitions, and comes before any on drift.
 - The drift check compares a run's first half with its last, using at most 50 timings from each end.
   A run that's too short to check is shown as "too few", and doesn't make the benchmark unsettled.
 - The suggested number of repetitions is twice the smaller side, and at least the fewest that could

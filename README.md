@@ -112,6 +112,9 @@ A benchmark that would be "unchanged" is "coarse clock" if the tick is more than
 of its middle timing. That's the middle of both files' timings together, or the longer if there are
 two. A clock that the timings show to be coarse stays so, however short a tick you state.
 
+If you state a tick that long, a benchmark that "needs more" is told to time more work as well. More
+repetitions might show a change, but could never rule one out.
+
 A stated tick isn't added to the shift. So with `--tick 1`, `30 30 30 30` against `31 31 31 31` is
 "unchanged", though the work may have grown from 30.0 to 31.9, which is over 6%.
 
@@ -182,6 +185,8 @@ about one in two billion, or if they were forged to.
   or faster. That's proved of each verdict as it's first decided, and not all the way to the report.
 - No benchmark is "unchanged" if the tick that you state is more than the size threshold of its
   middle timing, or if you state none and all its timings are the same.
+- A benchmark that "needs more" is marked for the advice to time more work exactly when you state a
+  tick that long. That the advice is then printed is only tested.
 - If both files are accepted, each benchmark in either is assessed once, with exactly the timings on
   its lines, in order and on the right side. Byte-order marks at a line's start make no difference to
   that.

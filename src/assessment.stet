@@ -7,7 +7,7 @@ import ./evidence { Evidence, values }
 import ./input { Benchmark, Reading }
 import ./p_value { PValue }
 import ./pool { are_all_same, is_middle }
-import ./resolution { is_too_long }
+import ./resolution { Resolution, is_too_long }
 import ./shift { Shift, typical_shift }
 import ./verdict { Findings, Verdict, decide, verdict_for }
 
@@ -15,6 +15,7 @@ pub data Comparison {
   verdict: Verdict,
   evidence: Evidence,
   suite_p: PValue? = none,
+  resolution: Resolution,
   shift: Shift,
   drift_before: Drift,
   drift_after: Drift,
@@ -22,6 +23,11 @@ pub data Comparison {
 
 pub fn Comparison.has_drift(self) -> Bool {
   @drift_before is :found(_) or @drift_after is :found(_)
+}
+
+// More repetitions may show a change, but with this clock they can never rule one out.
+pub fn Comparison.needs_longer_work_too(self) -> Bool {
+  @verdict == :needs_more and @resolution == :long_tick
 }
 
 // There's no comparison if only one of the files has the benchmark.
@@ -71,6 +77,13 @@ pub fn assess(benchmark: Benchmark, thresholds: Thresholds, tick: Reading?) -> A
       and not clock_is_in_doubt(benchmark, thresholds.min_shift, tick)
   }
 
+  claim if succeeds and result.comparison is some(comparison) {
+    comparison.needs_longer_work_too()
+      == (comparison.verdict == :needs_more
+        and tick is not none
+        and clock_is_in_doubt(benchmark, thresholds.min_shift, tick))
+  }
+
   // The evidence that's reported comes from counts that were checked for these very samples.
   spec sizes = (benchmark.before.size, benchmark.after.size)
   claim if succeeds and result.comparison is some(comparison) {
@@ -90,6 +103,7 @@ pub fn assess(benchmark: Benchmark, thresholds: Thresholds, tick: Reading?) -> A
   comparison = Comparison {
     verdict: decide(before, after, findings, thresholds),
     evidence: findings.direct,
+    resolution: findings.resolution,
     shift: typical_shift(before, after),
     drift_before: Drift.of(before, thresholds),
     drift_after: Drift.of(after, thresholds),

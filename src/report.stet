@@ -98,17 +98,23 @@ fn may_be_luck(way: Str, benchmark: Benchmark, bar: Bar) -> Text {
     + ask_for_repetitions(benchmark, bar)
 }
 
+const time_more_work =
+  "the clock is too coarse to rule out a change. Time more work in each repetition."
+
 fn verdict_advice(benchmark: Benchmark, comparison: Comparison, bar: Bar) -> Text? {
   match comparison.verdict {
     :slower | :faster | :unchanged => none
     :maybe_slower => may_be_luck("slower", benchmark, bar)
     :maybe_faster => may_be_luck("faster", benchmark, bar)
     :needs_more => "a change can't be shown or ruled out. {ask_for_repetitions(benchmark, bar)}"
-    :too_coarse =>
-      "the clock is too coarse to rule out a change. Time more work in each repetition."
+    :too_coarse => time_more_work
     :needs_tick =>
       "every timing is the same, so the clock may be too coarse. State its tick with --tick."
   }
+}
+
+fn tick_advice(comparison: Comparison) -> Text? {
+  if comparison.needs_longer_work_too() { time_more_work } else { none }
 }
 
 fn drift_advice(drift: Drift, side: Str) -> Text? {
@@ -120,6 +126,7 @@ fn advice(assessment: Assessment, bar: Bar) -> List<Text> {
   comparison = assessment.comparison else return ["it needs timings in both files."]
   possible = [
     verdict_advice(assessment.benchmark, comparison, bar),
+    tick_advice(comparison),
     drift_advice(comparison.drift_before, "before"),
     drift_advice(comparison.drift_after, "after"),
   ]

@@ -10,7 +10,8 @@ import ./pool { Pool, are_all_same, is_middle }
 
 pub type Resolution =
   | fine        // or nothing shows otherwise
-  | coarse      // a tick is more than the size threshold of the middle timing
+  | long_tick   // the stated tick is more than the size threshold of the middle timing
+  | coarse      // otherwise, the timings show a tick that is
   | exact_zero  // a tick of 0 was stated, and every timing is zero
   | reads_zero  // otherwise, most timings are zero
   | unknown     // no tick was stated, and every timing is the same
@@ -54,10 +55,14 @@ pub spec fn resolution_of(pool: [Int], shift: MinShift, tick: Number?) -> Resolu
   if is_exact_zero(pool, tick) { return :exact_zero }
   if 2 * pool.count_of(0) > pool.size { return :reads_zero }
   if tick is none and are_all_same(pool) { return :unknown }
+  is_long = any middle in pool {
+    is_middle(middle, pool) and tick is some(stated) and is_too_long(stated, middle, shift)
+  }
+
+  if is_long { return :long_tick }
   is_coarse = any middle in pool {
     threshold = middle * shift.units / 10_000
-    is_stated = tick is some(stated) and is_too_long(stated, middle, shift)
-    is_middle(middle, pool) and (is_stated or shows_ticks(pool, threshold / 50, threshold))
+    is_middle(middle, pool) and shows_ticks(pool, threshold / 50, threshold)
   }
 
   if is_coarse { :coarse } else { :fine }
@@ -119,7 +124,7 @@ pub fn Resolution.of(
   middle = pool.middle()
   if middle.is_zero() { return :reads_zero }
   if tick is none and pool.timings.all(timing => timing.compare(middle) == 0) { return :unknown }
-  if tick is some(stated) and could_hide_shift(stated, middle, shift) { return :coarse }
+  if tick is some(stated) and could_hide_shift(stated, middle, shift) { return :long_tick }
 
   threshold = divided(times(middle, u64(shift.units)), hundred_percent)
   if finds_ticks(pool, divided(threshold, error_divisor), threshold) { :coarse } else { :fine }
@@ -131,6 +136,11 @@ pub proof fn order_is_ignored(pool: [Int], other: [Int], shift: MinShift, tick: 
 
   claim resolution_of(pool, shift, tick) == resolution_of(other, shift, tick)
 
+  prove every middle in pool {
+    other.has(middle) and is_middle(middle, pool) == is_middle(middle, other)
+  }
+
+  prove every middle in other { pool.has(middle) }
   prove every middle in pool {
     threshold = middle * shift.units / 10_000
     shows_ticks(pool, threshold / 50, threshold) == shows_ticks(other, threshold / 50, threshold)

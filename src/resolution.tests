@@ -55,7 +55,7 @@ test "rounding errors don't change what the timings show of their clock" (
 test "timings that are only a rounding error apart are coarse once their tick is stated" {
   read = [999_999, 1_000_001]
   expect resolution(read, read) == :fine
-  expect resolution(read, read, Reading.read("1e6")) == :coarse
+  expect resolution(read, read, Reading.read("1e6")) == :long_tick
 }
 
 test "a gap is a rounding error if it's within a fiftieth of the size threshold" {

@@ -185,7 +185,7 @@ pub fn decide(
     and rules_out_growth(findings.against_speedup, thresholds)
   if is_large or not is_bounded { return :needs_more }
   if findings.resolution == :unknown { return :needs_tick }
-  if findings.resolution == :coarse { :too_coarse } else { :unchanged }
+  if findings.resolution is :long_tick | :coarse { :too_coarse } else { :unchanged }
 }
 
 // **Too little data is never "unchanged".** It takes at least 1/alpha ways to divide the samples,
