@@ -1,12 +1,9 @@
 # Notes
 
 ## Open questions
-- **Should `--allow-unsettled` let a "maybe slower" benchmark pass?** For now it doesn't, and the exit
-  code stays 3. The option is meant to pass whatever is unsettled, but such a benchmark is SLOWER
-  outside a suite. If it passed, adding `--suite` would turn exit code 1 into 0, against rule 9, even
-  for a tenfold slowdown with too few repetitions. The price is that luck alone often makes something
-  "maybe slower" in a large, noisy suite, and that build is still stopped. With 200 benchmarks, 10+10
-  timings, 5% noise and no real change, 83 of 100 builds were. To pass them, rule 9 needs an exception.
+- **Should a name be refused for other invisible characters too?** Only those that README.md lists are.
+  Others, such as U+00AD, U+200C to U+200F and U+2060, are part of a name. If just one file has one,
+  the benchmark is "only before" and "only after", which `--allow-unsettled` passes.
 
 ## Rules that must always hold
 1. Every count is exact and checked: the arrangement counts add up to the number of ways to divide the

@@ -75,6 +75,16 @@ still gives 3** (see Suites). With too few repetitions to show it, even a huge s
 A verdict is about the typical timing, and not the mean. A benchmark can be "unchanged" although a
 quarter of its repetitions got ten times slower.
 
+## What can mislead it
+- **A stricter alpha needs longer runs to check drift:** 10 timings at 0.01, and 14 at 0.001. A shorter
+  run is shown as "too few", and may pass.
+- **A machine that differs between the two runs looks like a change,** so alternate the two versions'
+  repetitions. Added noise can look like one too, if the sides have uneven numbers of timings.
+- **A failure that's written as 0 can look faster.** It's taken for a timing like any other.
+- **Repeated lines count twice,** so a file that's joined in twice makes the evidence look stronger.
+- **A name ends at its first space.** `sort 1000 12.5` is two timings of `sort`.
+- **Joined files need final line endings.** Otherwise one's first line runs on from another's last.
+
 ## Suites
 Alpha is a threshold for each benchmark, so among hundreds, luck alone will often block a build. With
 `--suite` it's one for all of them: if your change did nothing, the chance that any benchmark at all
