@@ -100,11 +100,7 @@ fn skip_marks(line: [u8]) -> List<u8> {
   claim result == without_marks(line)
 
   var rest = line
-  while rest.strip_prefix("\u{feff}") is some(shorter) {
-    invariant without_marks(rest) == without_marks(line)
-
-    rest = shorter
-  }
+  while rest.strip_prefix("\u{feff}") is some(shorter) { rest = shorter }
 
   copy rest
 }

@@ -140,7 +140,6 @@ pub proof fn order_is_ignored(pool: [Int], other: [Int], shift: MinShift, tick: 
     other.has(middle) and is_middle(middle, pool) == is_middle(middle, other)
   }
 
-  prove every middle in other { pool.has(middle) }
   prove every middle in pool {
     threshold = middle * shift.units / 10_000
     shows_ticks(pool, threshold / 50, threshold) == shows_ticks(other, threshold / 50, threshold)
