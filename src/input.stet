@@ -119,7 +119,7 @@ fn first_forbidden(words: [Str], is_comment: Bool) -> Char? {
   }
 
   for word in words {
-    for c in word.char_list() {
+    for c in word.chars {
       if c == byte_order_mark or (is_invisible(c) and not is_comment) { return c }
     }
   }
