@@ -54,9 +54,9 @@
   exact values.
 - With any tick or none, the clock is guessed to be coarse if most timings are zero, or if some tie
   and the smallest gap between different ones is more than the size threshold of the middle timing.
-  The one exception is `--tick 0` with every timing zero.
   A gap of up to a fiftieth of that threshold is taken for a rounding error, and doesn't count.
-  A coarse clock can still show a slowdown or a speedup.
+  The one exception is `--tick 0` with every timing zero. A coarse clock can still show a slowdown or
+  a speedup.
 - Without `--tick 0`, timings that are all zero get the advice to time more work, and not to state a
   tick.
 - A "needs more" benchmark is only told to time more work for a stated tick, and not for a clock that's

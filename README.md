@@ -122,8 +122,9 @@ A benchmark that would be "unchanged" is "coarse clock" if the tick is more than
 of its middle timing. That's the middle of both files' timings together, or the longer if there are
 two. A clock that the timings show to be coarse stays so, however short a tick you state.
 
-If you state a tick that long, a benchmark that "needs more" is told to time more work as well. More
-repetitions might show a change, but could never rule one out.
+A benchmark that "needs more" keeps its verdict and advice if the stated tick is more than the size
+threshold of its middle timing, but you're also told to time more work. More repetitions might show a
+change, but couldn't rule one out with that tick.
 
 A stated tick isn't added to the shift. So with `--tick 1`, `30 30 30 30` against `31 31 31 31` is
 "unchanged", though the work may have grown from 30.0 to 31.9, which is over 6%.
@@ -196,7 +197,7 @@ about one in two billion, or if they were forged to.
 - No benchmark is "unchanged" if the tick that you state is more than the size threshold of its
   middle timing, or if you state none and all its timings are the same.
 - A benchmark that "needs more" is marked for the advice to time more work exactly when you state a
-  tick that long. That the advice is then printed is only tested.
+  tick that long. That's proved as it's first assessed, and printing the advice is only tested.
 - If both files are accepted, each benchmark in either is assessed once, with exactly the timings on
   its lines, in order and on the right side. Byte-order marks at a line's start make no difference to
   that.
