@@ -33,6 +33,9 @@ anywhere else is an error, even in a comment. Except in a comment, so is each of
 a space or like nothing: U+000B, U+0085, U+00A0, U+1680, U+2000 to U+200B, U+2028, U+2029, U+202F,
 U+205F and U+3000. The error gives the file, the line and its first forbidden character.
 
+Other invisible characters, such as U+00AD, U+200C to U+200F and U+2060, are part of a name. If just
+one file has one, the benchmark is "only before" and "only after", which `--allow-unsettled` passes.
+
 | Option | Default | Meaning |
 |-|-|-|
 | `--alpha P` | 0.05 | The evidence threshold: the largest p-value that counts |
@@ -61,7 +64,7 @@ still gives 3** (see Suites). With too few repetitions to show it, even a huge s
   mean as the real one, in either direction (the exact Wilcoxon rank-sum test).
 - **drift** names a run whose start and end differ by both thresholds. At the default alpha, a run
   needs 8 timings to be checked. So drift is missed in a short run, and in the middle of a long one,
-  and such a run may pass.
+  and such a run may pass. Drift doesn't overrule a verdict.
 
 | Verdict | Meaning |
 |-|-|
@@ -86,7 +89,8 @@ quarter of its repetitions got ten times slower.
 - **Joined files need final line endings.** Otherwise one's first line runs on from another's last.
 
 ## Suites
-Alpha is a threshold for each benchmark, so among hundreds, luck alone will often block a build. With
+Alpha is a threshold for each benchmark, so a verdict never depends on which others ran, but among
+hundreds, luck alone will often block a build. With
 `--suite` it's one for all of them: if your change did nothing, the chance that any benchmark at all
 is called SLOWER or faster is at most alpha.
 
@@ -121,6 +125,7 @@ advice that it would if all were 1. One that's only mostly zero is still taken f
 A benchmark that would be "unchanged" is "coarse clock" if the tick is more than the size threshold
 of its middle timing. That's the middle of both files' timings together, or the longer if there are
 two. A clock that the timings show to be coarse stays so, however short a tick you state.
+A coarse clock can still show a slowdown or a speedup.
 
 A benchmark that "needs more" keeps its verdict and advice if the stated tick is more than the size
 threshold of its middle timing, but you're also told to time more work. More repetitions might show a
