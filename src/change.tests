@@ -1,4 +1,4 @@
-import ./helpers { divisions, timings }
+import ./helpers { every_division, timings }
 
 fn change(before: [Int], after: [Int], alpha: Alpha = 0.05, min_shift: MinShift = 5) -> Change? {
   evidence = Evidence.of(timings(before), timings(after))
@@ -25,11 +25,11 @@ test "timings of zero can get slower, but not by staying at zero" {
   expect change([0, 0, 0, 0], [0, 0, 0, 0], alpha: 0.999, min_shift: 0) is none
 }
 
-type Pool = List<helpers.Tick> where 2 <= it.size <= 8
+type Pool = List<helpers.SmallTiming> where 2 <= it.size <= 8
 
 // If the code didn't change, then every division of the timings is as likely as any other.
 test "luck raises false alarms no more often than alpha" (pool: Pool, position: u8, alpha: Alpha) {
-  all = divisions(pool.map(tick => Int(tick)), 1 + Int(position) % (pool.size - 1))
+  all = every_division(pool.map(timing => Int(timing)), 1 + Int(position) % (pool.size - 1))
   alarms = all.count(((before, after)) => change(before, after, alpha, 0) is not none)
   expect alarms * 1_000_000_000 <= all.size * alpha.units
 }

@@ -1,4 +1,4 @@
-import ./helpers { Ticks, divisions, numbers, timings }
+import ./helpers { SmallTimings, as_ints, every_division, timings }
 
 fn odds(before: [Int], after: [Int]) -> Text {
   evidence = Evidence.of(timings(before), timings(after))
@@ -29,13 +29,13 @@ fn rank_total_distance(before: [Int], after: [Int]) -> F64 {
 }
 
 test "the odds match a ranking of every division of the samples" (
-  old_ticks: Ticks,
-  new_ticks: Ticks,
+  drawn_before: SmallTimings,
+  drawn_after: SmallTimings,
 ) {
-  before = numbers(old_ticks)
-  after = numbers(new_ticks)
+  before = as_ints(drawn_before)
+  after = as_ints(drawn_after)
   observed = rank_total_distance(before, after)
-  all = divisions(before + after, after.size)
+  all = every_division(before + after, after.size)
   extreme = all.count(((first, second)) => rank_total_distance(first, second) >= observed)
   expect odds(before, after) == "{extreme} of {all.size}"
 }

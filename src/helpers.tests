@@ -2,15 +2,18 @@ import big { Nat }
 import ./evidence { Timing }
 
 // With so few values, generated timings often tie, as a coarse clock's do.
-pub type Tick = Int where 0 <= it <= 6
-pub type Ticks = List<Tick> where 1 <= it.size <= 6
+pub type SmallTiming = Int where 0 <= it <= 6
+pub type SmallTimings = List<SmallTiming> where 1 <= it.size <= 6
+
+// A length to give as --tick.
+pub type StatedTick = Int where 0 <= it <= 6
 
 pub fn timings(values: [Int]) -> List<Timing> { values.map(value => Nat.from_u64(u64(value))) }
 
-pub fn numbers(ticks: Ticks) -> List<Int> { ticks.map(tick => Int(tick)) }
+pub fn as_ints(drawn: SmallTimings) -> List<Int> { drawn.map(timing => Int(timing)) }
 
 // Every way to divide the pool into an old side, and a new side of `after_size` samples.
-pub fn divisions(pool: [Int], after_size: Int) -> List<(List<Int>, List<Int>)> {
+pub fn every_division(pool: [Int], after_size: Int) -> List<(List<Int>, List<Int>)> {
   var found = List<(List<Int>, List<Int>)>()
   for subset in 0..(1 << pool.size) {
     var before = List<Int>(), after = List<Int>()

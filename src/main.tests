@@ -1,7 +1,7 @@
 // These tests run the real main, and the real Go, on a simulated machine.
 import big { Nat }
 import server/scenarios { CommandResult, run_command }
-import ./helpers { Tick, Ticks, numbers }
+import ./helpers { SmallTimings, StatedTick, as_ints }
 
 fn with_files(before: Str, after: Str, scene: fn()) {
   scenarios.run(main, autostart: false, files: [("before", before), ("after", after)], scene)
@@ -485,14 +485,14 @@ fn line_of(timings: [Int]) -> Text { "a" + timings.map(timing => " {timing}").jo
 
 // The tick is from 0 to 3, and the size threshold of the middle timing from 0.85 to 2.3.
 test "nobody is only asked for repetitions when their tick already rules out unchanged" (
-  old_ticks: Ticks,
-  new_ticks: Ticks,
-  stated: Tick?,
+  drawn_before: SmallTimings,
+  drawn_after: SmallTimings,
+  stated: StatedTick?,
   is_long_work: Bool,
 ) with scenarios {
   offset = if is_long_work { 40 } else { 17 }
-  before = numbers(old_ticks).map(tick => tick + offset)
-  after = numbers(new_ticks).map(tick => tick + offset)
+  before = as_ints(drawn_before).map(timing => timing + offset)
+  after = as_ints(drawn_after).map(timing => timing + offset)
   pool = (before + after).sorted()
   is_in_vain = stated is some(halves) and halves * 10 > pool[pool.size / 2]
   option = if stated is some(halves) { "--tick {halves * 5}e-1 " } else { "" }

@@ -1,5 +1,5 @@
 import random
-import ./helpers { Ticks, numbers, timings }
+import ./helpers { SmallTimings, as_ints, timings }
 
 fn resolution(before: [Int], after: [Int], tick: Reading? = none) -> Resolution {
   Resolution.of(timings(before), timings(after), 5, tick)
@@ -32,20 +32,20 @@ test "of two middle timings, the longer is the measure" {
 
 // Two equal readings of a clock subtract to exactly zero, but any others can be a little off. A
 // float has few ways to be off, so some timings still tie. Here it's the first, which comes twice.
-fn with_errors(ticks: Ticks, edit rng: random.Rng) -> List<Int> {
+fn with_errors(ticks: SmallTimings, edit rng: random.Rng) -> List<Int> {
   read = ticks.map(tick => if tick == 0 { 0 } else { tick * 1_000_000 + rng.below(501) - 250 })
   read + [read[0]]
 }
 
 test "rounding errors don't change what the timings show of their clock" (
-  before: Ticks,
-  after: Ticks,
+  before: SmallTimings,
+  after: SmallTimings,
   seed: u64,
 ) {
   var rng = random.new(seed)
   read_before = with_errors(before, edit rng)
   read_after = with_errors(after, edit rng)
-  exact = resolution(numbers(before) + [before[0]], numbers(after) + [after[0]])
+  exact = resolution(as_ints(before) + [before[0]], as_ints(after) + [after[0]])
 
   // Timings are only all the same if their errors are too.
   is_split = exact == :unknown and Set.of(read_before + read_after).size > 1

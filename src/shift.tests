@@ -1,6 +1,6 @@
 import ./change { Percent, Thresholds }
 import ./evidence { Evidence }
-import ./helpers { Ticks, numbers, timings }
+import ./helpers { SmallTimings, as_ints, timings }
 
 fn shift(before: [Int], after: [Int]) -> Shift { typical_shift(timings(before), timings(after)) }
 fn hundredths(amount: u64) -> Growth { :by(Nat.from_u64(amount)) }
@@ -22,11 +22,11 @@ fn reaches(growth: Growth, threshold: Percent) -> Bool {
 }
 
 test "the shift reaches the size threshold exactly when the verdict says so" (
-  old_ticks: Ticks,
-  new_ticks: Ticks,
+  drawn_before: SmallTimings,
+  drawn_after: SmallTimings,
 ) {
-  before = timings(numbers(old_ticks))
-  after = timings(numbers(new_ticks))
+  before = timings(as_ints(drawn_before))
+  after = timings(as_ints(drawn_after))
   overwhelming = Evidence { lead: 0, extreme: Nat.zero(), all: Nat.from_u64(1) }
   thresholds: List<Percent> = [0, 20, 33.33, 33.34, 50, 100, 500, 500.01]
   for min_shift in thresholds {
@@ -41,8 +41,8 @@ test "the shift reaches the size threshold exactly when the verdict says so" (
   }
 }
 
-test "swapping the sides mirrors the shift" (before: Ticks, after: Ticks) {
-  expect shift(numbers(after), numbers(before)) == match shift(numbers(before), numbers(after)) {
+test "swapping the sides mirrors the shift" (before: SmallTimings, after: SmallTimings) {
+  expect shift(as_ints(after), as_ints(before)) == match shift(as_ints(before), as_ints(after)) {
     :level => Shift.level
     :slower(amount) => :faster(amount)
     :faster(amount) => :slower(amount)

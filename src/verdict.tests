@@ -1,5 +1,5 @@
 import ./change { Alpha }
-import ./helpers { Tick, Ticks, numbers, timings }
+import ./helpers { SmallTimings, StatedTick, as_ints, timings }
 
 fn verdict(
   before: [Int],
@@ -51,14 +51,14 @@ test "a coarse clock can still show a slowdown of a whole tick" {
 }
 
 test "swapping the sides mirrors the verdict, with the real counts" (
-  old_ticks: Ticks,
-  new_ticks: Ticks,
+  drawn_before: SmallTimings,
+  drawn_after: SmallTimings,
   is_offset: Bool,
-  stated: Tick?,
+  stated: StatedTick?,
 ) {
   offset = if is_offset { 40 } else { 0 }
-  before = numbers(old_ticks).map(tick => tick + offset)
-  after = numbers(new_ticks).map(tick => tick + offset)
+  before = as_ints(drawn_before).map(timing => timing + offset)
+  after = as_ints(drawn_after).map(timing => timing + offset)
   tick = if stated is some(length) { Reading.read("{length}") } else { none }
   expect verdict(after, before, alpha: 0.3, tick: tick)
     == match verdict(before, after, alpha: 0.3, tick: tick) {
