@@ -3,9 +3,30 @@ import big { Nat }
 import server/scenarios { CommandResult, run_command }
 import ./helpers { SmallTimings, StatedTick, as_ints }
 
+with scenarios
+
+// Runs the scene on a machine that has the files "before" and "after".
 fn with_files(before: Str, after: Str, scene: fn()) {
   scenarios.run(main, autostart: false, files: [("before", before), ("after", after)], scene)
 }
+
+// Runs the command once, on files with these contents.
+fn run_on(before: Str, after: Str, options: Str = "") -> CommandResult {
+  var result = CommandResult {}
+  with_files(before, after, () => { result = run_command("{options} before after") })
+  result
+}
+
+// `printed` is the whole report, less its last line ending.
+fn reported(code: u8, printed: Str) -> CommandResult {
+  CommandResult { exit_code: code, stdout: "{printed}\n" }
+}
+
+fn refusal(message: Str) -> CommandResult {
+  CommandResult { exit_code: 2, stderr: "benchverdict: {message}\n" }
+}
+
+fn line_of(timings: [Int]) -> Text { "a" + timings.map(timing => " {timing}").join("") }
 
 const steady = "a 100 101 102 103\n"
 const slowed = "a 110 111 112 113\n"
@@ -16,14 +37,12 @@ const example_report: [u8] = embed "../examples/report.txt"
 
 fn text(bytes: [u8]) -> Str { bytes.utf8() else panic("the examples are text") }
 
-test "the example's whole report" with scenarios {
-  with_files(text(example_before), text(example_after), () => {
-    expect run_command("before after")
-      == CommandResult { exit_code: 1, stdout: text(example_report) }
-  })
+test "the example's whole report" {
+  expect run_on(text(example_before), text(example_after))
+    == CommandResult { exit_code: 1, stdout: text(example_report) }
 }
 
-test "a slowdown fails the build only if it passes both thresholds" with scenarios {
+test "a slowdown fails the build only if it passes both thresholds" {
   with_files(steady, slowed, () => {
     expect run_command("before after").exit_code == 1
     expect run_command("before after --min-shift 20").exit_code == 0
@@ -33,7 +52,7 @@ test "a slowdown fails the build only if it passes both thresholds" with scenari
   })
 }
 
-test "a benchmark in only one file is unsettled, and doesn't hide a slowdown" with scenarios {
+test "a benchmark in only one file is unsettled, and doesn't hide a slowdown" {
   with_files(steady + "gone 5\n", slowed, () => {
     forward = run_command("before after")
     expect forward.exit_code == 1 and forward.stdout.contains("only before")
@@ -45,7 +64,7 @@ test "a benchmark in only one file is unsettled, and doesn't hide a slowdown" wi
   })
 }
 
-test "drift unsettles a verdict, but doesn't hide a slowdown" with scenarios {
+test "drift unsettles a verdict, but doesn't hide a slowdown" {
   with_files("a 100 100 100 100 110 110 110 110\n", "a 200 201 202 203\n", () => {
     forward = run_command("before after")
     expect forward.exit_code == 1 and forward.stdout.contains("before  SLOWER")
@@ -55,61 +74,47 @@ test "drift unsettles a verdict, but doesn't hide a slowdown" with scenarios {
   })
 }
 
-test "drift in both runs is reported for each" with scenarios {
-  with_files("a 0 0 0 0 5 5 5 5\n", "a 110 110 110 110 100 100 100 100\n", () => {
-    printed = run_command("before after").stdout
-    expect printed.contains("both   SLOWER")
-    expect printed.contains("a: the run before the change got infinitely slower as it went.")
-    expect printed.contains("a: the run after the change got 10.00% faster as it went.")
-  })
+test "drift in both runs is reported for each" {
+  printed = run_on("a 0 0 0 0 5 5 5 5\n", "a 110 110 110 110 100 100 100 100\n").stdout
+  expect printed.contains("both   SLOWER")
+  expect printed.contains("a: the run before the change got infinitely slower as it went.")
+  expect printed.contains("a: the run after the change got 10.00% faster as it went.")
 }
 
-test "a run that's too short to check for drift is shown, and is still settled" with scenarios {
+test "a run that's too short to check for drift is shown, and is still settled" {
   with_files(steady + steady, steady, () => {
     result = run_command(each("before after", "after before"))
     expect result.exit_code == 0 and result.stdout.contains("too few  unchanged")
   })
 }
 
-test "--counts prints every digit of the counts" with scenarios {
-  with_files("a" + " 1".repeat(50), "a" + " 2".repeat(50), () => {
-    expect run_command("before after --counts").stdout
-      .contains("a: 2 of 100891344545564193334812497256 arrangements are at least this extreme.\n")
-  })
+test "--counts prints every digit of the counts" {
+  expect run_on("a" + " 1".repeat(50), "a" + " 2".repeat(50), "--counts").stdout
+    .contains("a: 2 of 100891344545564193334812497256 arrangements are at least this extreme.\n")
 }
 
-test "more repetitions are asked of the side that's short" with scenarios {
+test "more repetitions are asked of the side that's short" {
   with_files("a 100\n", slowed, () => {
     expect run_command("before after").stdout.contains("Try 4 repetitions before the change.")
     expect run_command("after before").stdout.contains("Try 4 repetitions after the change.")
   })
 }
 
-test "a name can't send control characters to the terminal" with scenarios {
-  with_files("a\u{1b}[2J 1 2\n", "a\u{1b}[2J 1 2\n", () => {
-    printed = run_command("before after").stdout
-    expect printed.contains("[2J") and not printed.contains("\u{1b}")
-  })
+test "a name can't send control characters to the terminal" {
+  printed = run_on("a\u{1b}[2J 1 2\n", "a\u{1b}[2J 1 2\n").stdout
+  expect printed.contains("[2J") and not printed.contains("\u{1b}")
 }
 
-test "a very large benchmark gets a warning, and still its verdict" with scenarios {
-  with_files("a" + " 1".repeat(4), "a" + " 2".repeat(10_001), () => {
-    result = run_command("before after")
-    expect result.exit_code == 1 and result.stderr.contains("may need much time and memory")
-  })
+test "a very large benchmark gets a warning, and still its verdict" {
+  result = run_on("a" + " 1".repeat(4), "a" + " 2".repeat(10_001))
+  expect result.exit_code == 1 and result.stderr.contains("may need much time and memory")
 }
 
-test "a benchmark of just 40,000 pairs gets no warning" with scenarios {
-  with_files("a" + " 1".repeat(4), "a" + " 2".repeat(10_000), () => {
-    expect run_command("before after").stderr == ""
-  })
+test "a benchmark of just 40,000 pairs gets no warning" {
+  expect run_on("a" + " 1".repeat(4), "a" + " 2".repeat(10_000)).stderr == ""
 }
 
-fn refusal(message: Str) -> CommandResult {
-  CommandResult { exit_code: 2, stderr: "benchverdict: {message}\n" }
-}
-
-test "bad input gives no verdicts" with scenarios {
+test "bad input gives no verdicts" {
   with_files(steady, "a 1\na 2ms\n", () => {
     expect run_command("before after")
       == refusal("after: line 2: expected a timing such as 12.5, but found: 2ms")
@@ -121,7 +126,7 @@ test "bad input gives no verdicts" with scenarios {
   })
 }
 
-test "each fault in a file is named" with scenarios {
+test "each fault in a file is named" {
   scenarios.run(main, autostart: false, files: [("good", steady)], () => {
     scenarios.write_file("number", "12 13")
     scenarios.write_file("bare", "a 1\nb")
@@ -136,7 +141,7 @@ test "each fault in a file is named" with scenarios {
   })
 }
 
-test "several byte-order marks don't hide a slowdown" with scenarios {
+test "several byte-order marks don't hide a slowdown" {
   before = "\u{feff}\u{feff}x 10 11\n\u{feff}\u{feff}\u{feff}# in\u{a0}ms\nx 12 13\n"
   printed = """
     benchmark  runs  before  after          shift       p  drift    verdict
@@ -144,66 +149,48 @@ test "several byte-order marks don't hide a slowdown" with scenarios {
 
     1 benchmark: 1 slower, 0 unsettled
     """
-  with_files(before, "x 20 21 22 23\n", () => {
-    expect run_command("--allow-unsettled before after") == reported(1, printed)
-  })
+  expect run_on(before, "x 20 21 22 23\n", "--allow-unsettled") == reported(1, printed)
 }
 
-test "a no-break space after a name is refused" with scenarios {
-  with_files("x\u{a0}10 11 12 13\n", "x\u{a0}20 21 22 23\n", () => {
-    expect run_command("--allow-unsettled before after")
-      == refusal("before: line 1: the character U+00A0 isn't allowed here")
-  })
+test "a no-break space after a name is refused" {
+  expect run_on("x\u{a0}10 11 12 13\n", "x\u{a0}20 21 22 23\n", "--allow-unsettled")
+    == refusal("before: line 1: the character U+00A0 isn't allowed here")
 }
 
-test "a file that was joined to the end of a comment is refused" with scenarios {
+test "a file that was joined to the end of a comment is refused" {
   ending = "x 100 101 102 103\n# done"
-  with_files(ending + "\u{feff}y 10 11 12 13\n", ending + "\u{feff}y 20 21 22 23\n", () => {
-    expect run_command("before after")
-      == refusal("before: line 2: the character U+FEFF isn't allowed here")
-  })
+  expect run_on(ending + "\u{feff}y 10 11 12 13\n", ending + "\u{feff}y 20 21 22 23\n")
+    == refusal("before: line 2: the character U+FEFF isn't allowed here")
 }
 
-test "no counts give no verdicts" with scenarios {
+test "no counts give no verdicts" {
   Arrangements.count.answer_next(:malformed)
-  with_files(steady, slowed, () => {
-    expect run_command("before after") == refusal(`"a": the arrangements couldn't be counted`)
-  })
+  expect run_on(steady, slowed) == refusal(`"a": the arrangements couldn't be counted`)
 }
 
-test "wrong counts give no verdicts" with scenarios {
+test "wrong counts give no verdicts" {
   Arrangements.count.answer_next(:ok([]))
-  with_files(steady, slowed, () => {
-    expect run_command("before after") == refusal(`"a": the arrangement counts don't add up`)
-  })
+  expect run_on(steady, slowed) == refusal(`"a": the arrangement counts don't add up`)
 }
 
-test "counts that add up, but at the wrong totals, give no verdicts" with scenarios {
+test "counts that add up, but at the wrong totals, give no verdicts" {
   Arrangements.count.answer_next(:ok([arrangements.Tally { total: 0, count: Nat.from_u64(70) }]))
-  with_files(steady, slowed, () => {
-    expect run_command("before after") == refusal(`"a": the arrangement counts don't add up`)
-  })
+  expect run_on(steady, slowed) == refusal(`"a": the arrangement counts don't add up`)
 }
 
 // These are differences between readings of a 0.1 ms clock, as floats print them.
-test "a coarse clock is noticed when its timings are a rounding error apart" with scenarios {
+test "a coarse clock is noticed when its timings are a rounding error apart" {
   one_tick = " 0.10000000000002274 0.09999999999990905"
   two_ticks = " 0.20000000000004547 0.1999999999999318"
 
   // The mean goes from 1.2 to 1.4 ticks.
   before = "a" + (one_tick.repeat(4) + two_ticks).repeat(5)
   after = "a" + (one_tick.repeat(3) + two_ticks.repeat(2)).repeat(5)
-  with_files(before, after, () => {
-    result = run_command("before after")
-    expect result.stdout.contains("coarse clock") and result.exit_code == 3
-  })
+  result = run_on(before, after)
+  expect result.stdout.contains("coarse clock") and result.exit_code == 3
 }
 
-fn reported(code: u8, printed: Str) -> CommandResult {
-  CommandResult { exit_code: code, stdout: "{printed}\n" }
-}
-
-test "a clock whose ticks were rounded is coarse once its tick is stated" with scenarios {
+test "a clock whose ticks were rounded is coarse once its tick is stated" {
   before = "load 31 32 31 31 32 31 31 32 31 31\n"
   after = "load 31 47 31 32 31 31 46 31 32 31\n"
   printed = """
@@ -214,12 +201,10 @@ test "a clock whose ticks were rounded is coarse once its tick is stated" with s
 
     1 benchmark: 0 slower, 1 unsettled
     """
-  with_files(before, after, () => {
-    expect run_command("--tick 15.6 before after") == reported(3, printed)
-  })
+  expect run_on(before, after, "--tick 15.6") == reported(3, printed)
 }
 
-test "a coarse baseline is coarse against a fine run once its tick is stated" with scenarios {
+test "a coarse baseline is coarse against a fine run once its tick is stated" {
   before = """
     scan 2 2 1 2 2 2 2 1 2 2
     hash 2 2 2 2
@@ -238,9 +223,7 @@ test "a coarse baseline is coarse against a fine run once its tick is stated" wi
 
     2 benchmarks: 0 slower, 2 unsettled
     """
-  with_files(before, after, () => {
-    expect run_command("--tick 1 before after") == reported(3, printed)
-  })
+  expect run_on(before, after, "--tick 1") == reported(3, printed)
 }
 
 type Middle = Int where 1000 <= it <= 9999
@@ -255,7 +238,7 @@ test "no tick that could hide a slowdown passes, in any unit" (
   exponent: Exponent,
   percent: WholePercent,
   places: Places,
-) with scenarios {
+) {
   line = "a" + [-1, 0, 0, 1].map(wobble => " {middle + wobble}e{exponent}").join("")
   with_files(line, line, () => {
     for excess in [-1, 0, 1] {
@@ -267,12 +250,8 @@ test "no tick that could hide a slowdown passes, in any unit" (
   })
 }
 
-test "a tick of 0 means that the numbers are exact" with scenarios {
-  before = """
-    hash 2 2 2 2
-    steps 48211 48211 48211 48211
-    """
-  after = """
+test "a tick of 0 means that the numbers are exact" {
+  both = """
     hash 2 2 2 2
     steps 48211 48211 48211 48211
     """
@@ -283,12 +262,10 @@ test "a tick of 0 means that the numbers are exact" with scenarios {
 
     2 benchmarks: 0 slower, 0 unsettled
     """
-  with_files(before, after, () => {
-    expect run_command("--tick 0 before after") == reported(0, printed)
-  })
+  expect run_on(both, both, "--tick 0") == reported(0, printed)
 }
 
-test "with a tick of 0, a count that's always zero is settled like any other" with scenarios {
+test "with a tick of 0, a count that's always zero is settled like any other" {
   before = """
     allocs 0 0 0 0 0 0 0 0 0 0
     few 0 0
@@ -313,9 +290,7 @@ test "with a tick of 0, a count that's always zero is settled like any other" wi
 
     4 benchmarks: 1 slower, 2 unsettled
     """
-  with_files(before, after, () => {
-    expect run_command("--tick 0 before after") == reported(1, printed)
-  })
+  expect run_on(before, after, "--tick 0") == reported(1, printed)
 }
 
 type RunSize = Int where 1 <= it <= 10
@@ -325,7 +300,7 @@ test "exact zeros get the report that ones would, whatever the options" (
   alpha: WholePercent,
   min_shift: u8,
   is_suite: Bool,
-) with scenarios {
+) {
   options = "--tick {each("0", "0.00", "0e7")} --alpha 0.{alpha.zero_pad(3)} --min-shift {min_shift}"
     + if is_suite { " --suite-size 3 --counts" } else { "" }
   with_files("a" + " 0".repeat(sizes.0), "a" + " 0.0".repeat(sizes.1), () => {
@@ -340,7 +315,7 @@ test "exact zeros get the report that ones would, whatever the options" (
   })
 }
 
-test "with any other tick, or none, timings that are all zero are a coarse clock" with scenarios {
+test "with any other tick, or none, timings that are all zero are a coarse clock" {
   zeros = "allocs 0 0 0 0 0 0 0 0 0 0\n"
   printed = """
     benchmark   runs  before  after  shift  p  drift  verdict
@@ -350,13 +325,10 @@ test "with any other tick, or none, timings that are all zero are a coarse clock
 
     1 benchmark: 0 slower, 1 unsettled
     """
-  with_files(zeros, zeros, () => {
-    expect run_command(each("--tick 0.001 ", "--tick 1e-999 ", "") + "before after")
-      == reported(3, printed)
-  })
+  expect run_on(zeros, zeros, each("--tick 0.001", "--tick 1e-999", "")) == reported(3, printed)
 }
 
-test "a tick may be exactly the size threshold of the longer middle timing" with scenarios {
+test "a tick may be exactly the size threshold of the longer middle timing" {
   before = """
     at 30 30 30 30
     below 29 29 29 30
@@ -377,12 +349,10 @@ test "a tick may be exactly the size threshold of the longer middle timing" with
 
     3 benchmarks: 0 slower, 1 unsettled
     """
-  with_files(before, after, () => {
-    expect run_command("--tick 15e-1 before after") == reported(3, printed)
-  })
+  expect run_on(before, after, "--tick 15e-1") == reported(3, printed)
 }
 
-test "a tick is read exactly, and doesn't excuse a clock that's seen to be coarse" with scenarios {
+test "a tick is read exactly, and doesn't excuse a clock that's seen to be coarse" {
   before = """
     at 30 30 30 30
     long 31 31 31 31
@@ -404,13 +374,11 @@ test "a tick is read exactly, and doesn't excuse a clock that's seen to be coars
 
     3 benchmarks: 0 slower, 2 unsettled
     """
-  with_files(before, after, () => {
-    expect run_command("--tick 3.0000000000000000001 --min-shift 10 before after")
-      == reported(3, printed)
-  })
+  expect run_on(before, after, "--tick 3.0000000000000000001 --min-shift 10")
+    == reported(3, printed)
 }
 
-test "a long tick leaves the other verdicts alone" with scenarios {
+test "a long tick leaves the other verdicts alone" {
   before = """
     down 3 3 3 3
     few 2 2
@@ -432,12 +400,10 @@ test "a long tick leaves the other verdicts alone" with scenarios {
 
     3 benchmarks: 1 slower, 1 unsettled
     """
-  with_files(before, after, () => {
-    expect run_command("--tick 1 before after") == reported(1, printed)
-  })
+  expect run_on(before, after, "--tick 1") == reported(1, printed)
 }
 
-test "a long tick is pointed out after a request for repetitions, and before drift" with scenarios {
+test "a long tick is pointed out after a request for repetitions, and before drift" {
   both = """
     edge 16 18 20 22 24 16 18 20 22 24
     warm 5 6 7 8 9 10 11 12 13 14
@@ -459,12 +425,12 @@ test "a long tick is pointed out after a request for repetitions, and before dri
 
     3 benchmarks: 0 slower, 3 unsettled
     """
-  with_files(both, both, () => {
-    expect run_command("--tick 1 before after") == reported(3, printed)
-  })
+  expect run_on(both, both, "--tick 1") == reported(3, printed)
 }
 
-test "in a suite, a long tick is pointed out for needs more, and not for a maybe" with scenarios {
+test "in a suite, a long tick is pointed out for needs more, and not for a maybe" {
+  before = "x 10 11 12 13\ny 5 6\n"
+  after = "x 20 21 22 23\ny 6 5\n"
   printed = """
     benchmark  runs  before  after          shift       p  suite p  drift    verdict
     x           4+4    11.5   21.5  83.33% slower  0.0286   0.0572  too few  maybe slower
@@ -476,12 +442,8 @@ test "in a suite, a long tick is pointed out for needs more, and not for a maybe
 
     2 benchmarks: 0 slower, 2 unsettled (1 maybe slower)
     """
-  with_files("x 10 11 12 13\ny 5 6\n", "x 20 21 22 23\ny 6 5\n", () => {
-    expect run_command("--tick 2 --suite --allow-unsettled before after") == reported(3, printed)
-  })
+  expect run_on(before, after, "--tick 2 --suite --allow-unsettled") == reported(3, printed)
 }
-
-fn line_of(timings: [Int]) -> Text { "a" + timings.map(timing => " {timing}").join("") }
 
 // The tick is from 0 to 3, and the size threshold of the middle timing from 0.85 to 2.3.
 test "nobody is only asked for repetitions when their tick already rules out unchanged" (
@@ -489,23 +451,21 @@ test "nobody is only asked for repetitions when their tick already rules out unc
   drawn_after: SmallTimings,
   stated: StatedTick?,
   is_long_work: Bool,
-) with scenarios {
+) {
   offset = if is_long_work { 40 } else { 17 }
   before = as_ints(drawn_before).map(timing => timing + offset)
   after = as_ints(drawn_after).map(timing => timing + offset)
   pool = (before + after).sorted()
   is_in_vain = stated is some(halves) and halves * 10 > pool[pool.size / 2]
-  option = if stated is some(halves) { "--tick {halves * 5}e-1 " } else { "" }
-  with_files(line_of(before), line_of(after), () => {
-    printed = run_command("{option}before after").stdout
-    if printed.contains("needs more") {
-      expect printed.contains("a: a change can't be shown or ruled out. Try")
-      expect printed.count("a: the clock is too coarse") == Int(is_in_vain)
-    }
-  })
+  option = if stated is some(halves) { "--tick {halves * 5}e-1" } else { "" }
+  printed = run_on(line_of(before), line_of(after), option).stdout
+  if printed.contains("needs more") {
+    expect printed.contains("a: a change can't be shown or ruled out. Try")
+    expect printed.count("a: the clock is too coarse") == Int(is_in_vain)
+  }
 }
 
-test "a tick that isn't a timing is refused" with scenarios {
+test "a tick that isn't a timing is refused" {
   with_files("hash 2 2 2 2\n", "hash 2 2 2 2\n", () => {
     for value in [" 1ms", " -1", " +1", " inf", " 1,5", " 1e1000", " .", "="] {
       expect run_command("--tick{value} before after")
@@ -514,11 +474,7 @@ test "a tick that isn't a timing is refused" with scenarios {
   })
 }
 
-test "--help gives --tick" with scenarios {
-  with_files(steady, steady, () => { expect run_command("--help").stdout.contains("--tick T ") })
-}
-
-test "timings that are all the same aren't unchanged unless a tick is stated" with scenarios {
+test "timings that are all the same aren't unchanged unless a tick is stated" {
   before = """
     hash 2 2 2 2
     idle 0 0 0 0
@@ -544,10 +500,10 @@ test "timings that are all the same aren't unchanged unless a tick is stated" wi
 
     4 benchmarks: 0 slower, 3 unsettled
     """
-  with_files(before, after, () => { expect run_command("before after") == reported(3, printed) })
+  expect run_on(before, after) == reported(3, printed)
 }
 
-test "in a suite, a slowdown that may be luck is only maybe slower" with scenarios {
+test "in a suite, a slowdown that may be luck is only maybe slower" {
   before = """
     decode 410 412 409 415 411 413 408 414 410 412
     encode 960 962 958 961 959 963 960 957 962 961
@@ -571,12 +527,10 @@ test "in a suite, a slowdown that may be luck is only maybe slower" with scenari
 
     4 benchmarks: 1 slower, 1 unsettled (1 maybe slower)
     """
-  with_files(before, after, () => {
-    expect run_command("--suite before after") == reported(1, printed)
-  })
+  expect run_on(before, after, "--suite") == reported(1, printed)
 }
 
-test "a suite leaves out a benchmark that one file lacks, and a maybe is unsettled" with scenarios {
+test "a suite leaves out a benchmark that one file lacks, and a maybe is unsettled" {
   before = """
     down 120 121 122 123
     flat 50 60 55 65
@@ -608,13 +562,10 @@ test "a suite leaves out a benchmark that one file lacks, and a maybe is unsettl
 
     5 benchmarks: 0 slower, 5 unsettled (1 maybe slower)
     """
-  with_files(before, after, () => {
-    expect run_command("--suite --counts before after") == reported(3, printed)
-  })
+  expect run_on(before, after, "--suite --counts") == reported(3, printed)
 }
 
-test "a suite p of exactly alpha passes, and an unchanged benchmark takes its place in the order"
-    with scenarios {
+test "a suite p of exactly alpha passes, and an unchanged benchmark takes its place in the order" {
   before = """
     big 100 101 102
     flat 50 60 55
@@ -635,12 +586,10 @@ test "a suite p of exactly alpha passes, and an unchanged benchmark takes its pl
 
     3 benchmarks: 1 slower, 1 unsettled
     """
-  with_files(before, after, () => {
-    expect run_command("--suite --alpha 0.2 before after") == reported(1, printed)
-  })
+  expect run_on(before, after, "--suite --alpha 0.2") == reported(1, printed)
 }
 
-test "a suite leaves the clock and the drift check as they were" with scenarios {
+test "a suite leaves the clock and the drift check as they were" {
   before = """
     hash 2 2 2 2
     idle 0 0 0 0 0 0 0
@@ -667,18 +616,12 @@ test "a suite leaves the clock and the drift check as they were" with scenarios 
 
     4 benchmarks: 0 slower, 3 unsettled (1 maybe slower)
     """
-  with_files(before, after, () => {
-    expect run_command("--suite --tick 1 before after") == reported(3, printed)
-  })
+  expect run_on(before, after, "--suite --tick 1") == reported(3, printed)
 }
 
-test "a suite may have no benchmark that both files have" with scenarios {
-  before = """
-    old 1 2 3
-    """
-  after = """
-    new 1 2 3
-    """
+test "a suite may have no benchmark that both files have" {
+  before = "old 1 2 3"
+  after = "new 1 2 3"
   printed = """
     benchmark  runs  before  after  shift  p  suite p  drift  verdict
     new         0+3       -      2      -  -        -  -      only after
@@ -689,12 +632,10 @@ test "a suite may have no benchmark that both files have" with scenarios {
 
     2 benchmarks: 0 slower, 2 unsettled
     """
-  with_files(before, after, () => {
-    expect run_command("--suite before after") == reported(3, printed)
-  })
+  expect run_on(before, after, "--suite") == reported(3, printed)
 }
 
-test "a stated suite size sets each suite p, and the repetitions to try" with scenarios {
+test "a stated suite size sets each suite p, and the repetitions to try" {
   before = """
     big 100 101 102
     flat 50 60 55
@@ -724,12 +665,10 @@ test "a stated suite size sets each suite p, and the repetitions to try" with sc
 
     5 benchmarks: 1 slower, 4 unsettled (2 maybe slower)
     """
-  with_files(before, after, () => {
-    expect run_command("--suite-size 200 --alpha 0.2 before after") == reported(1, printed)
-  })
+  expect run_on(before, after, "--suite-size 200 --alpha 0.2") == reported(1, printed)
 }
 
-test "--suite may be given with its size, and a speedup still passes" with scenarios {
+test "--suite may be given with its size, and a speedup still passes" {
   before = """
     a 100 101 102 103
     b 200 201 202 203
@@ -748,12 +687,10 @@ test "--suite may be given with its size, and a speedup still passes" with scena
 
     3 benchmarks: 0 slower, 0 unsettled
     """
-  with_files(before, after, () => {
-    expect run_command("--suite --suite-size 3 before after") == reported(0, printed)
-  })
+  expect run_on(before, after, "--suite --suite-size 3") == reported(0, printed)
 }
 
-test "a suite can't be smaller than the benchmarks that both files have" with scenarios {
+test "a suite can't be smaller than the benchmarks that both files have" {
   before = "big 100 101 102\nflat 50 60 55\ntiny 1000 1001 1002 1003\ngone 1\n"
   after = "big 120 121 122\nflat 52 63 57\ntiny 1010 1011 1012 1013\nnew 1\n"
   with_files(before, after, () => {
@@ -764,7 +701,7 @@ test "a suite can't be smaller than the benchmarks that both files have" with sc
   })
 }
 
-test "a suite's size is a whole number from 1 to 1,000,000" with scenarios {
+test "a suite's size is a whole number from 1 to 1,000,000" {
   with_files(steady, slowed, () => {
     for value in [" 0", " -1", " 1000001", " 99999999999999999999", " 2.5", " ten", "=", ""] {
       result = run_command("before after --suite-size{value}")
@@ -778,13 +715,7 @@ test "a suite's size is a whole number from 1 to 1,000,000" with scenarios {
   })
 }
 
-test "--help gives both options for a suite" with scenarios {
-  with_files(steady, steady, () => {
-    expect run_command("--help").stdout.contains(each("--suite ", "--suite-size M "))
-  })
-}
-
-test "--allow-unsettled passes a coarse clock and too few repetitions" with scenarios {
+test "--allow-unsettled passes a coarse clock and too few repetitions" {
   before = "hash 2 2 2 2\nshort 31 32 30\nsteady 100 101 99 100\n"
   after = "hash 2 2 2 2\nshort 32 30 33\nsteady 101 100 100 99\n"
   printed = """
@@ -798,13 +729,11 @@ test "--allow-unsettled passes a coarse clock and too few repetitions" with scen
 
     3 benchmarks: 0 slower, 2 unsettled
     """
-  with_files(before, after, () => {
-    expect run_command("--allow-unsettled before after") == reported(0, printed)
-    expect run_command("before after") == reported(3, printed)
-  })
+  expect run_on(before, after, "--allow-unsettled") == reported(0, printed)
+  expect run_on(before, after) == reported(3, printed)
 }
 
-test "--allow-unsettled passes a build in which nothing is settled" with scenarios {
+test "--allow-unsettled passes a build in which nothing is settled" {
   before = "old 10 11 12 13\n"
   after = "new 20 21 22 23\n"
   printed = """
@@ -817,13 +746,11 @@ test "--allow-unsettled passes a build in which nothing is settled" with scenari
 
     2 benchmarks: 0 slower, 2 unsettled
     """
-  with_files(before, after, () => {
-    expect run_command("--allow-unsettled before after") == reported(0, printed)
-    expect run_command("before after") == reported(3, printed)
-  })
+  expect run_on(before, after, "--allow-unsettled") == reported(0, printed)
+  expect run_on(before, after) == reported(3, printed)
 }
 
-test "--allow-unsettled passes a run that drifted" with scenarios {
+test "--allow-unsettled passes a run that drifted" {
   before = "warm 100 101 102 103 120 121 122 123\n"
   after = "warm 110 111 112 113 110 111 112 113\n"
   printed = """
@@ -836,13 +763,11 @@ test "--allow-unsettled passes a run that drifted" with scenarios {
 
     1 benchmark: 0 slower, 1 unsettled
     """
-  with_files(before, after, () => {
-    expect run_command("--allow-unsettled --counts --tick 1 before after") == reported(0, printed)
-    expect run_command("--counts --tick 1 before after") == reported(3, printed)
-  })
+  expect run_on(before, after, "--allow-unsettled --counts --tick 1") == reported(0, printed)
+  expect run_on(before, after, "--counts --tick 1") == reported(3, printed)
 }
 
-test "--allow-unsettled doesn't pass a slowdown, even one that drifted" with scenarios {
+test "--allow-unsettled doesn't pass a slowdown, even one that drifted" {
   before = "decode 100 101 102 103 100 101 102 103\nshort 5 6\n"
   after = "decode 120 121 122 123 140 141 142 143\nshort 6 5\n"
   printed = """
@@ -855,13 +780,11 @@ test "--allow-unsettled doesn't pass a slowdown, even one that drifted" with sce
 
     2 benchmarks: 1 slower, 2 unsettled
     """
-  with_files(before, after, () => {
-    expect run_command("--allow-unsettled before after") == reported(1, printed)
-    expect run_command("before after") == reported(1, printed)
-  })
+  expect run_on(before, after, "--allow-unsettled") == reported(1, printed)
+  expect run_on(before, after) == reported(1, printed)
 }
 
-test "--allow-unsettled passes a benchmark that's maybe faster" with scenarios {
+test "--allow-unsettled passes a benchmark that's maybe faster" {
   before = "render 120 121 122 123\nhash 2 2 2 2\nshort 31 32 30\nsteady 100 101 99 100\n"
   after = "render 100 101 102 103\nhash 2 2 2 2\nshort 32 30 33\nsteady 101 100 100 99\n"
   printed = """
@@ -877,13 +800,11 @@ test "--allow-unsettled passes a benchmark that's maybe faster" with scenarios {
 
     4 benchmarks: 0 slower, 3 unsettled
     """
-  with_files(before, after, () => {
-    expect run_command("--suite --allow-unsettled before after") == reported(0, printed)
-    expect run_command("--suite before after") == reported(3, printed)
-  })
+  expect run_on(before, after, "--suite --allow-unsettled") == reported(0, printed)
+  expect run_on(before, after, "--suite") == reported(3, printed)
 }
 
-test "--allow-unsettled doesn't pass a slowdown in a part of a suite" with scenarios {
+test "--allow-unsettled doesn't pass a slowdown in a part of a suite" {
   before = "decode 100 101 102 103 104\nshort 5 6\n"
   after = "decode 120 121 122 123 124\nshort 6 5\n"
   printed = """
@@ -895,13 +816,11 @@ test "--allow-unsettled doesn't pass a slowdown in a part of a suite" with scena
 
     2 benchmarks: 1 slower, 1 unsettled
     """
-  with_files(before, after, () => {
-    expect run_command("--allow-unsettled --suite-size 4 before after") == reported(1, printed)
-    expect run_command("--suite-size 4 before after") == reported(1, printed)
-  })
+  expect run_on(before, after, "--allow-unsettled --suite-size 4") == reported(1, printed)
+  expect run_on(before, after, "--suite-size 4") == reported(1, printed)
 }
 
-test "a suite doesn't get a slowdown past --allow-unsettled as maybe slower" with scenarios {
+test "a suite doesn't get a slowdown past --allow-unsettled as maybe slower" {
   with_files(steady + "b 5 6\n", "a 1000 1010 1020 1030\nb 6 5\n", () => {
     expect run_command("--allow-unsettled before after").exit_code == 1
     for option in ["--suite", "--suite-size 200"] {
@@ -912,7 +831,7 @@ test "a suite doesn't get a slowdown past --allow-unsettled as maybe slower" wit
   })
 }
 
-test "--allow-unsettled doesn't pass an error" with scenarios {
+test "--allow-unsettled doesn't pass an error" {
   with_files("parse 10 11 12\n", "parse 10 fast 12\n", () => {
     expect run_command("--allow-unsettled before after")
       == refusal("after: line 1: expected a timing such as 12.5, but found: fast")
@@ -925,10 +844,20 @@ test "--allow-unsettled doesn't pass an error" with scenarios {
   })
 }
 
-test "--allow-unsettled is in --help, and takes no value" with scenarios {
-  with_files(steady, steady, () => {
-    expect run_command("--help").stdout.contains("--allow-unsettled  ")
-    expect run_command("--allow-unsettled=no before after")
-      == refusal("--allow-unsettled doesn't take a value (see --help)")
-  })
+test "--allow-unsettled takes no value" {
+  expect run_on(steady, steady, "--allow-unsettled=no")
+    == refusal("--allow-unsettled doesn't take a value (see --help)")
+}
+
+test "--help gives each option" {
+  options = [
+    "--alpha P ",
+    "--min-shift PERCENT ",
+    "--tick T ",
+    "--suite ",
+    "--suite-size M ",
+    "--allow-unsettled  ",
+    "--counts ",
+  ]
+  with_files(steady, steady, () => { expect run_command("--help").stdout.contains(each(options)) })
 }
