@@ -8,13 +8,13 @@ import ./input { Reading }
 import ./numbers { power_of_ten }
 import ./pool { Pool, are_all_same, is_middle }
 
+// What's known of the clock is the first of these that applies.
 pub type Resolution =
-  | fine        // or nothing shows otherwise
-  | long_tick   // the stated tick is more than the size threshold of the middle timing
-  | coarse      // otherwise, the timings show a tick that is
-  | exact_zero  // a tick of 0 was stated, and every timing is zero
-  | reads_zero  // otherwise, most timings are zero
+  | reads_zero  // most timings are zero
   | unknown     // no tick was stated, and every timing is the same
+  | long_tick   // the stated tick is more than the size threshold of the middle timing
+  | coarse      // the timings themselves show a tick that long
+  | fine        // nothing shows that the clock could hide a change
 
 // Timings of the same number of ticks needn't be equal, as when they were subtracted as floats.
 // They may differ by the size threshold divided by this.
@@ -45,14 +45,9 @@ pub spec fn is_too_long(tick: Number, timing: Int, shift: MinShift) -> Bool {
   tick.scaled(places) * 10_000 > timing * big.power(10, places) * shift.units
 }
 
-pub spec fn is_exact_zero(pool: [Int], tick: Number?) -> Bool {
-  tick is some(stated) and stated.digits == 0 and every timing in pool { timing == 0 }
-}
-
 // `tick` is the one that the user stated, if any, in the unit of the timings.
 pub spec fn resolution_of(pool: [Int], shift: MinShift, tick: Number?) -> Resolution {
   opaque
-  if is_exact_zero(pool, tick) { return :exact_zero }
   if 2 * pool.count_of(0) > pool.size { return :reads_zero }
   if tick is none and are_all_same(pool) { return :unknown }
   is_long = any middle in pool {
@@ -117,9 +112,6 @@ pub fn Resolution.of(
     shift,
     tick?.number(),
   )
-
-  is_exact = tick is some(stated) and stated.is_zero()
-  if is_exact and pool.timings.all(timing => timing.is_zero()) { return :exact_zero }
 
   middle = pool.middle()
   if middle.is_zero() { return :reads_zero }

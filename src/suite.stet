@@ -7,9 +7,8 @@ import ./fraction { Fraction }
 import ./holm { Holm, is_suite_p, passes_holm }
 import ./input { Benchmark }
 import ./p_value { PValue, fractions, limit_of }
-import ./resolution { is_exact_zero }
 import ./textbook { all_count, extreme_count }
-import ./verdict { Verdict, verdict_for }
+import ./verdict { Verdict, is_exact_zero, verdict_for }
 
 pub spec fn has_both_sides(benchmark: Benchmark) -> Bool {
   benchmark.before.size > 0 and benchmark.after.size > 0

@@ -9,7 +9,7 @@ import ./distribution { go_counted_truly }
 import ./evidence { Evidence, Timing, values }
 import ./file_format { Number }
 import ./input { Reading }
-import ./resolution { Resolution, is_exact_zero, resolution_of }
+import ./resolution { Resolution, resolution_of }
 import ./textbook { all_count, lead_of }
 
 pub table Verdict | label: Str {
@@ -32,12 +32,30 @@ pub fn Verdict.hedged(self) -> Verdict {
   }
 }
 
+// A tick of 0 was stated, and every timing is zero, as in a count of allocations.
+pub spec fn is_exact_zero(pool: [Int], tick: Number?) -> Bool {
+  tick is some(stated) and stated.digits == 0 and every timing in pool { timing == 0 }
+}
+
+// One side's timings, for judging the clock and ruling out a change. Zero grown by any share is
+// still zero, so an exact count of zero could never settle. It's taken for a count of one.
+spec fn as_judged(side: [Timing], other_side: [Timing], tick: Number?) -> [Int] {
+  is_zero = is_exact_zero(values(side) + values(other_side), tick)
+  if is_zero { side.map(_ => 1) } else { values(side) }
+}
+
+pub spec fn resolution_for(
+  before: [Timing],
+  after: [Timing],
+  shift: MinShift,
+  tick: Number?,
+) -> Resolution {
+  resolution_of(as_judged(before, after, tick) + as_judged(after, before, tick), shift, tick)
+}
+
 // The timings after growing by `hundredths` of a percent, in ten-thousandths of their unit.
-// Zero grown by any share is still zero, so exact zeros are taken for ones.
-spec fn grown_by(timings: [Timing], hundredths: Int, clock: Resolution) -> [Int] {
-  timings.map(
-    timing => (if clock == :exact_zero { 1 } else { timing.value() }) * (10_000 + hundredths)
-  )
+spec fn grown_by(timings: [Int], hundredths: Int) -> [Int] {
+  timings.map(timing => timing * (10_000 + hundredths))
 }
 
 // The rank test shows that `to` falls short of `from` grown by the size threshold, and most pairs
@@ -46,10 +64,10 @@ pub spec fn growth_is_ruled_out(
   from: [Timing],
   to: [Timing],
   thresholds: Thresholds,
-  clock: Resolution,
+  tick: Number?,
 ) -> Bool {
-  feared = grown_by(from, thresholds.min_shift.units, clock)
-  seen = grown_by(to, 0, clock)
+  feared = grown_by(as_judged(from, to, tick), thresholds.min_shift.units)
+  seen = grown_by(as_judged(to, from, tick), 0)
   lead_of(feared, seen) < 0
     and passes_rank_test(feared, seen, thresholds.alpha)
     and not passes_size(from, to, thresholds.min_shift)
@@ -66,10 +84,10 @@ pub spec fn verdict_for(
   if is_proven and passes_size(before, after, thresholds.min_shift) { return :slower }
   if is_proven and passes_size(after, before, thresholds.min_shift) { return :faster }
 
-  clock = resolution_of(values(before) + values(after), thresholds.min_shift, tick)
-  is_bounded = growth_is_ruled_out(before, after, thresholds, clock)
-    and growth_is_ruled_out(after, before, thresholds, clock)
-  if is_bounded and clock is :fine | :exact_zero { return :unchanged }
+  clock = resolution_for(before, after, thresholds.min_shift, tick)
+  is_bounded = growth_is_ruled_out(before, after, thresholds, tick)
+    and growth_is_ruled_out(after, before, thresholds, tick)
+  if is_bounded and clock == :fine { return :unchanged }
   if is_bounded and clock == :unknown { return :needs_tick }
   if is_bounded or clock == :reads_zero { :too_coarse } else { :needs_more }
 }
@@ -89,37 +107,57 @@ pub spec fn Findings.are_about(
   shift: MinShift,
   tick: Number?,
 ) -> Bool {
-  clock = resolution_of(values(before) + values(after), shift, tick)
+  judged_before = as_judged(before, after, tick)
+  judged_after = as_judged(after, before, tick)
   @direct.is_about(values(before), values(after))
-    and @against_slowdown.is_about(grown_by(before, shift.units, clock), grown_by(after, 0, clock))
-    and @against_speedup.is_about(grown_by(after, shift.units, clock), grown_by(before, 0, clock))
-    and @resolution == clock
+    and @against_slowdown.is_about(grown_by(judged_before, shift.units), grown_by(judged_after, 0))
+    and @against_speedup.is_about(grown_by(judged_after, shift.units), grown_by(judged_before, 0))
+    and @resolution == resolution_for(before, after, shift, tick)
 }
 
-fn grow(timings: [Timing], hundredths: u64, clock: Resolution) -> List<Timing> {
-  claim values(result) == grown_by(timings, hundredths, clock)
+fn grow(timings: [Timing], hundredths: u64) -> List<Timing> {
+  claim values(result) == grown_by(values(timings), hundredths)
 
-  factor = hundredths + hundred_percent
-  timings.map(timing => if clock == :exact_zero {
-    Nat.from_u64(factor)
-  } else {
-    times(timing, factor)
-  })
+  timings.map(timing => times(timing, hundredths + hundred_percent))
 }
 
 // Tests `to` against what `from` would be after growing by the size threshold. A significant
 // negative lead says that `to` falls short of that.
-fn weigh_against_growth(
-  from: [Timing],
-  to: [Timing],
-  shift: MinShift,
-  clock: Resolution,
-) -> Evidence {
+fn weigh_against_growth(from: [Timing], to: [Timing], shift: MinShift) -> Evidence {
   claim if succeeds and go_counted_truly() {
-    result.is_about(grown_by(from, shift.units, clock), grown_by(to, 0, clock))
+    result.is_about(grown_by(values(from), shift.units), grown_by(values(to), 0))
   }
 
-  Evidence.of(grow(from, u64(shift.units), clock), grow(to, 0, clock))
+  Evidence.of(grow(from, u64(shift.units)), grow(to, 0))
+}
+
+// Adds to the direct test all that it takes to rule out a change.
+fn Findings.complete(
+  take direct: Evidence,
+  before: [Timing],
+  after: [Timing],
+  shift: MinShift,
+  tick: Reading?,
+) -> Findings {
+  Findings {
+    direct,
+    against_slowdown: weigh_against_growth(before, after, shift),
+    against_speedup: weigh_against_growth(after, before, shift),
+    resolution: Resolution.of(before, after, shift, tick),
+  }
+}
+
+fn are_exact_zeros(before: [Timing], after: [Timing], tick: Reading?) -> Bool {
+  claim result == is_exact_zero(values(before) + values(after), tick?.number())
+
+  stated = tick else return false
+  stated.is_zero() and before.all(one => one.is_zero()) and after.all(one => one.is_zero())
+}
+
+fn as_ones(timings: [Timing]) -> List<Timing> {
+  claim values(result) == timings.map(_ => 1)
+
+  timings.map(_ => Nat.from_u64(1))
 }
 
 pub fn Findings.of(before: [Timing], after: [Timing], shift: MinShift, tick: Reading?) -> Findings {
@@ -127,12 +165,11 @@ pub fn Findings.of(before: [Timing], after: [Timing], shift: MinShift, tick: Rea
     result.are_about(before, after, shift, tick?.number())
   }
 
-  resolution = Resolution.of(before, after, shift, tick)
-  Findings {
-    direct: Evidence.of(before, after),
-    against_slowdown: weigh_against_growth(before, after, shift, resolution),
-    against_speedup: weigh_against_growth(after, before, shift, resolution),
-    resolution,
+  direct = Evidence.of(before, after)
+  if are_exact_zeros(before, after, tick) {
+    Findings.complete(direct, as_ones(before), as_ones(after), shift, tick)
+  } else {
+    Findings.complete(direct, before, after, shift, tick)
   }
 }
 
@@ -158,7 +195,7 @@ pub fn decide(
   }
 
   claim if result == :unchanged {
-    findings.resolution is :fine | :exact_zero
+    findings.resolution == :fine
       and not passes_size(before, after, thresholds.min_shift)
       and not passes_size(after, before, thresholds.min_shift)
   }
@@ -175,7 +212,7 @@ pub fn decide(
     none => {}
   }
 
-  // Zero grown by any share is still zero, so no number of repetitions would rule out a change.
+  // A zero from a clock may stand for any time under a tick, and more repetitions won't say which.
   if findings.resolution == :reads_zero { return :too_coarse }
 
   // Pairs that grew by exactly the size threshold are only ties in the tests against a change.
@@ -185,7 +222,7 @@ pub fn decide(
     and rules_out_growth(findings.against_speedup, thresholds)
   if is_large or not is_bounded { return :needs_more }
   if findings.resolution == :unknown { return :needs_tick }
-  if findings.resolution is :long_tick | :coarse { :too_coarse } else { :unchanged }
+  if findings.resolution == :fine { :unchanged } else { :too_coarse }
 }
 
 // **Too little data is never "unchanged".** It takes at least 1/alpha ways to divide the samples,
@@ -201,12 +238,10 @@ pub proof fn unchanged_takes_enough_data(
   claim all_count(values(before), values(after)) * thresholds.alpha.units >= 1_000_000_000
   claim thresholds.min_shift > 0
 
-  clock = resolution_of(values(before) + values(after), thresholds.min_shift, tick)
-  textbook.the_real_division_counts(
-    grown_by(before, thresholds.min_shift.units, clock),
-    grown_by(after, 0, clock),
-  )
-  textbook.swapping_negates_the_lead(grown_by(before, 0, clock), grown_by(after, 0, clock))
+  judged_before = as_judged(before, after, tick)
+  seen = grown_by(as_judged(after, before, tick), 0)
+  textbook.the_real_division_counts(grown_by(judged_before, thresholds.min_shift.units), seen)
+  textbook.swapping_negates_the_lead(grown_by(judged_before, 0), seen)
 }
 
 // **A tick never changes which benchmarks are slower or faster.** Exact zeros aside, nor does it
@@ -247,12 +282,8 @@ pub proof fn exact_zeros_are_judged_as_ones(
     == verdict_for(ones_before, ones_after, thresholds, tick)
 
   shift = thresholds.min_shift
-  prove resolution_of(values(before) + values(after), shift, tick) == :exact_zero
-  prove resolution_of(values(ones_before) + values(ones_after), shift, tick) == :fine
-  prove grown_by(before, 0, :exact_zero) == grown_by(ones_before, 0, :fine)
-  prove grown_by(after, 0, :exact_zero) == grown_by(ones_after, 0, :fine)
-  prove grown_by(before, shift.units, :exact_zero) == grown_by(ones_before, shift.units, :fine)
-  prove grown_by(after, shift.units, :exact_zero) == grown_by(ones_after, shift.units, :fine)
+  prove as_judged(before, after, tick) == as_judged(ones_before, ones_after, tick)
+  prove as_judged(after, before, tick) == as_judged(ones_after, ones_before, tick)
   prove not passes_size(before, after, shift) and not passes_size(after, before, shift)
   prove not passes_size(ones_before, ones_after, shift)
   prove not passes_size(ones_after, ones_before, shift)
@@ -280,8 +311,8 @@ pub proof fn the_rules_are_mirrored(
 
   textbook.swapping_keeps_the_p_value(values(before), values(after))
   resolution.order_is_ignored(
-    values(before) + values(after),
-    values(after) + values(before),
+    as_judged(before, after, tick) + as_judged(after, before, tick),
+    as_judged(after, before, tick) + as_judged(before, after, tick),
     thresholds.min_shift,
     tick,
   )
