@@ -9,7 +9,7 @@ import ./p_value { PValue }
 import ./pool { are_all_same, is_middle }
 import ./resolution { Resolution, is_too_long }
 import ./shift { Shift, typical_shift }
-import ./verdict { Findings, Verdict, decide, verdict_for }
+import ./verdict { Findings, Verdict, decide, resolution_for, verdict_for }
 
 pub data Comparison {
   verdict: Verdict,
@@ -25,9 +25,14 @@ pub fn Comparison.has_drift(self) -> Bool {
   @drift_before is :found(_) or @drift_after is :found(_)
 }
 
-// More repetitions may show a change, but with this clock they can never rule one out.
-pub fn Comparison.needs_longer_work_too(self) -> Bool {
-  @verdict == :needs_more and @resolution == :long_tick
+pub type ClockAdvice = state_the_tick | time_more_work
+
+// With a long tick, more repetitions may show a change, but can never rule one out.
+pub table clock_advice(verdict: Verdict, resolution: Resolution) -> ClockAdvice? {
+  :too_coarse | :unknown   => :state_the_tick
+  :too_coarse | _          => :time_more_work
+  :needs_more | :long_tick => :time_more_work
+  _           | _          => none
 }
 
 // There's no comparison if only one of the files has the benchmark.
@@ -42,6 +47,22 @@ pub spec fn clock_is_in_doubt(benchmark: Benchmark, shift: MinShift, tick: Readi
   }
 }
 
+// The rules of advice on the clock, in terms of the timings and any stated tick.
+pub spec fn clock_advice_for(
+  verdict: Verdict,
+  benchmark: Benchmark,
+  shift: MinShift,
+  tick: Reading?,
+) -> ClockAdvice? {
+  is_in_doubt = clock_is_in_doubt(benchmark, shift, tick)
+  if verdict == :too_coarse {
+    a_tick_may_settle_it = tick is none and is_in_doubt and not values(benchmark.before).has(0)
+    return if a_tick_may_settle_it { :state_the_tick } else { :time_more_work }
+  }
+
+  if verdict == :needs_more and tick is not none and is_in_doubt { :time_more_work } else { none }
+}
+
 pub fn assess(benchmark: Benchmark, thresholds: Thresholds, tick: Reading?) -> Assessment {
   claim if succeeds { result.benchmark == benchmark }
 
@@ -50,6 +71,8 @@ pub fn assess(benchmark: Benchmark, thresholds: Thresholds, tick: Reading?) -> A
   claim if succeeds and go_counted_truly() and result.comparison is some(comparison) {
     comparison.verdict == verdict_for(benchmark.before, benchmark.after, thresholds, stated)
       and comparison.evidence.is_about(values(benchmark.before), values(benchmark.after))
+      and comparison.resolution
+        == resolution_for(benchmark.before, benchmark.after, thresholds.min_shift, stated)
   }
 
   // **Mirrored verdicts.** So the swapped benchmark, by the claim above, gets the opposite one.
@@ -78,10 +101,8 @@ pub fn assess(benchmark: Benchmark, thresholds: Thresholds, tick: Reading?) -> A
   }
 
   claim if succeeds and result.comparison is some(comparison) {
-    comparison.needs_longer_work_too()
-      == (comparison.verdict == :needs_more
-        and tick is not none
-        and clock_is_in_doubt(benchmark, thresholds.min_shift, tick))
+    clock_advice(comparison.verdict, comparison.resolution)
+      == clock_advice_for(comparison.verdict, benchmark, thresholds.min_shift, tick)
   }
 
   // The evidence that's reported comes from counts that were checked for these very samples.

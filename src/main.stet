@@ -13,7 +13,7 @@ import ./holm { is_suite_p }
 import ./input { Benchmark, Reading, Run }
 import ./report
 import ./suite { has_both_sides, is_at_most_hedged, p_of, p_values_of, verdict_in_suite }
-import ./verdict { Verdict, verdict_for }
+import ./verdict { Verdict, resolution_for, verdict_for }
 
 type SuiteSize = Int where 1 <= it <= 1_000_000, "must be from 1 to 1,000,000"
 
@@ -98,8 +98,11 @@ spec fn is_as_wanted(assessment: Assessment, all: [Benchmark], options: Options)
   before = values(benchmark.before)
   after = values(benchmark.after)
   found = assessment.comparison else return not has_both_sides(benchmark)
+  tick = benchmark.number_of(options.tick)
   has_both_sides(benchmark)
-    and found.verdict == wanted_verdict(benchmark, all, options, benchmark.number_of(options.tick))
+    and found.verdict == wanted_verdict(benchmark, all, options, tick)
+    and found.resolution
+      == resolution_for(benchmark.before, benchmark.after, options.min_shift, tick)
     and found.evidence.is_about(before, after)
     and if wanted_size(all, options) is some(size) {
       found.suite_p is some(p)
@@ -115,6 +118,7 @@ spec fn follows_the_rules(assessment: Assessment, thresholds: Thresholds, tick: 
   before.size > 0
     and after.size > 0
     and comparison.verdict == verdict_for(before, after, thresholds, stated)
+    and comparison.resolution == resolution_for(before, after, thresholds.min_shift, stated)
     and comparison.evidence.is_about(values(before), values(after))
 }
 

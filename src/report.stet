@@ -1,7 +1,7 @@
 // The text that the command prints: a table of verdicts, what to do about them, and a summary.
 import printf
 import unicode
-import ./assessment { Assessment, Comparison }
+import ./assessment { Assessment, Comparison, clock_advice }
 import ./change { Alpha }
 import ./drift { Drift }
 import ./evidence { Timing }
@@ -98,26 +98,25 @@ fn may_be_luck(way: Str, benchmark: Benchmark, bar: Bar) -> Text {
     + ask_for_repetitions(benchmark, bar)
 }
 
-const time_more_work =
-  "the clock is too coarse to rule out a change. Time more work in each repetition."
-
-fn verdict_advice(benchmark: Benchmark, comparison: Comparison, bar: Bar) -> Text? {
+fn advice_on_repetitions(benchmark: Benchmark, comparison: Comparison, bar: Bar) -> Text? {
   match comparison.verdict {
-    :slower | :faster | :unchanged => none
+    :slower | :faster | :unchanged | :too_coarse => none
     :maybe_slower => may_be_luck("slower", benchmark, bar)
     :maybe_faster => may_be_luck("faster", benchmark, bar)
     :needs_more => "a change can't be shown or ruled out. {ask_for_repetitions(benchmark, bar)}"
-    :too_coarse => time_more_work
-    :needs_tick =>
-      "every timing is the same, so the clock may be too coarse. State its tick with --tick."
   }
 }
 
-fn tick_advice(comparison: Comparison) -> Text? {
-  if comparison.needs_longer_work_too() { time_more_work } else { none }
+fn advice_on_clock(comparison: Comparison) -> Text? {
+  match try clock_advice(comparison.verdict, comparison.resolution) {
+    :state_the_tick =>
+      "every timing is the same, so the clock may be too coarse. State its tick with --tick."
+    :time_more_work =>
+      "the clock is too coarse to rule out a change. Time more work in each repetition."
+  }
 }
 
-fn drift_advice(drift: Drift, side: Str) -> Text? {
+fn advice_on_drift(drift: Drift, side: Str) -> Text? {
   :found(shift) = drift else return none
   "the run {side} the change got {describe_shift(shift)} as it went. Repeat it on a steady machine."
 }
@@ -125,10 +124,10 @@ fn drift_advice(drift: Drift, side: Str) -> Text? {
 fn advice(assessment: Assessment, bar: Bar) -> List<Text> {
   comparison = assessment.comparison else return ["it needs timings in both files."]
   possible = [
-    verdict_advice(assessment.benchmark, comparison, bar),
-    tick_advice(comparison),
-    drift_advice(comparison.drift_before, "before"),
-    drift_advice(comparison.drift_after, "after"),
+    advice_on_repetitions(assessment.benchmark, comparison, bar),
+    advice_on_clock(comparison),
+    advice_on_drift(comparison.drift_before, "before"),
+    advice_on_drift(comparison.drift_after, "after"),
   ]
 
   possible.filter_map(text => text)

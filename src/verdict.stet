@@ -20,7 +20,6 @@ pub table Verdict | label: Str {
   unchanged       | "unchanged"
   needs_more      | "needs more"
   too_coarse      | "coarse clock"
-  needs_tick      | "coarse clock"
 }
 
 // What a verdict becomes if its evidence isn't strong enough for the whole suite.
@@ -88,7 +87,6 @@ pub spec fn verdict_for(
   is_bounded = growth_is_ruled_out(before, after, thresholds, tick)
     and growth_is_ruled_out(after, before, thresholds, tick)
   if is_bounded and clock == :fine { return :unchanged }
-  if is_bounded and clock == :unknown { return :needs_tick }
   if is_bounded or clock == :reads_zero { :too_coarse } else { :needs_more }
 }
 
@@ -221,7 +219,6 @@ pub fn decide(
   is_bounded = rules_out_growth(findings.against_slowdown, thresholds)
     and rules_out_growth(findings.against_speedup, thresholds)
   if is_large or not is_bounded { return :needs_more }
-  if findings.resolution == :unknown { return :needs_tick }
   if findings.resolution == :fine { :unchanged } else { :too_coarse }
 }
 
@@ -254,10 +251,11 @@ pub proof fn a_tick_keeps_other_verdicts(
 ) {
   spec guessed = verdict_for(before, after, thresholds, none)
   spec stated = verdict_for(before, after, thresholds, tick)
+  spec is_unknown = resolution_for(before, after, thresholds.min_shift, none) == :unknown
   claim every kept in [Verdict.slower, :faster] { (stated == kept) == (guessed == kept) }
   claim if not is_exact_zero(values(before) + values(after), tick) {
     (stated == :needs_more) == (guessed == :needs_more)
-      and if guessed == :too_coarse { stated == :too_coarse }
+      and if guessed == :too_coarse and not is_unknown { stated == :too_coarse }
   }
 }
 
@@ -299,7 +297,7 @@ pub spec fn Verdict.mirrored(self) -> Verdict {
   }
 }
 
-// **Mirrored verdicts.**
+// **Mirrored verdicts.** The clock is the same either way, and so is the advice on it.
 pub proof fn the_rules_are_mirrored(
   before: [Timing],
   after: [Timing],
@@ -308,6 +306,8 @@ pub proof fn the_rules_are_mirrored(
 ) {
   claim verdict_for(after, before, thresholds, tick)
     == verdict_for(before, after, thresholds, tick).mirrored()
+  claim resolution_for(after, before, thresholds.min_shift, tick)
+    == resolution_for(before, after, thresholds.min_shift, tick)
 
   textbook.swapping_keeps_the_p_value(values(before), values(after))
   resolution.order_is_ignored(

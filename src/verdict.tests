@@ -42,8 +42,10 @@ test "a slowdown of less than a tick isn't called unchanged" {
   // The mean goes from 1.1 to 1.3 ticks, but most pairs of timings tie.
   before = List.filled(45, 1) + List.filled(5, 2)
   after = List.filled(35, 1) + List.filled(15, 2)
-  expect verdict(before, after) == :too_coarse
-  expect verdict(List.filled(10, 0), List.filled(10, 0)) == :too_coarse
+  zeros = List.filled(10, 0)
+  expect verdict(before, after) == :too_coarse and verdict(zeros, zeros) == :too_coarse
+  expect Resolution.of(timings(before), timings(after), 5, none) == :coarse
+  expect Resolution.of(timings(zeros), timings(zeros), 5, none) == :reads_zero
 }
 
 test "a coarse clock can still show a slowdown of a whole tick" {
@@ -60,6 +62,8 @@ test "swapping the sides mirrors the verdict, with the real counts" (
   before = as_ints(drawn_before).map(timing => timing + offset)
   after = as_ints(drawn_after).map(timing => timing + offset)
   tick = if stated is some(length) { Reading.read("{length}") } else { none }
+  expect Resolution.of(timings(after), timings(before), 5, tick)
+    == Resolution.of(timings(before), timings(after), 5, tick)
   expect verdict(after, before, alpha: 0.3, tick: tick)
     == match verdict(before, after, alpha: 0.3, tick: tick) {
       :slower => Verdict.faster
