@@ -1,5 +1,5 @@
 // Decides whether timings changed, by the user's two thresholds.
-import big { Nat }
+import ./arithmetic { times }
 import ./evidence { Evidence, Timing, values }
 import ./textbook { all_count, extreme_count, lead_of, swapping_negates_the_lead }
 
@@ -14,12 +14,6 @@ pub const certainty = 1_000_000_000  // The units of a Probability in 1.
 pub const hundred_percent = 10_000   // The units of a Percent in 100%.
 
 pub type Change = slower | faster
-
-pub fn times(number: Nat, factor: u64) -> Nat {
-  claim result.value() == number.value() * factor
-
-  number.mul(Nat.from_u64(factor))
-}
 
 // The evidence threshold: the p-value is at most alpha.
 pub spec fn passes_evidence(evidence: Evidence, alpha: Alpha) -> Bool {

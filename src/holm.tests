@@ -1,4 +1,5 @@
 import big { Nat }
+import ./arithmetic { power_of_ten }
 import ./numbers
 
 fn fraction(part: Int, whole: Int) -> PValue {
@@ -30,8 +31,8 @@ fn are_equal(first: PValue, second: PValue) -> Bool {
 }
 
 test "p-values that no float could tell apart are ordered exactly" {
-  whole = numbers.power_of_ten(400)
-  low = PValue { part: numbers.power_of_ten(30), whole }
+  whole = power_of_ten(400)
+  low = PValue { part: power_of_ten(30), whole }
   high = PValue { part: low.part.add(Nat.from_u64(1)), whole }
   expect suite_ps([high, low], 2).all(p => are_equal(p, low.scaled(2)))
 }

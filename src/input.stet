@@ -1,6 +1,7 @@
 // Reads files of timings, where each line is a benchmark's name and one or more of its timings.
 import big { Nat }
 import system
+import ./arithmetic { power_of_ten }
 import ./evidence { Timing, values }
 import ./file_format { Number, lines_of, number_in, numbers_for, without_marks }
 
@@ -206,7 +207,7 @@ pub fn Reading.is_zero(self) -> Bool {
 pub fn Reading.scaled(self, places: Int) -> Timing {
   claim result.value() == @number().scaled(places)
 
-  @digits.mul(Nat.from_u64(10).pow(places - @places))
+  @digits.mul(power_of_ten(places - @places))
 }
 
 fn Benchmark.of(name: Text, before: [Reading], after: [Reading]) -> Benchmark {

@@ -1,15 +1,9 @@
 // Writes exact numbers briefly.
 import big { Nat }
+import ./arithmetic { divide, power_of_ten, times }
 import ./evidence { Timing }
 import ./p_value { PValue }
-
-pub fn power_of_ten(exponent: Int) -> Nat { Nat.from_u64(10).pow(exponent) }
-
-fn divide(dividend: Nat, divisor: Nat, rounding: Round) -> Nat {
-  quotient = dividend.to_integer().div_rounded(divisor.to_integer(), rounding)
-    else panic("the divisor isn't zero")
-  quotient.magnitude
-}
+import ./pool { Pool }
 
 // Writes `digits` divided by 10 to the power `places`.
 pub fn fixed(digits: Nat, places: Size) -> Text {
@@ -31,11 +25,10 @@ const median_digits = 6
 pub fn median(timings: [Timing], places: Size) -> Text {
   require not timings.is_empty()
 
-  var sorted = copy timings
-  sorted.sort_with((first, second) => first.compare(second) < 0)
+  sorted = Pool.of(timings).timings
 
   // Half of the two middle timings is exact with one more place.
-  middle = sorted[(sorted.size - 1) / 2].add(sorted[sorted.size / 2]).mul(Nat.from_u64(5))
+  middle = times(sorted[(sorted.size - 1) / 2].add(sorted[sorted.size / 2]), 5)
   dropped = (middle.decimal().size - median_digits).clamp(0, places + 1)
   trimmed(divide(middle, power_of_ten(dropped), :half_even), places + 1 - dropped)
 }

@@ -1,6 +1,7 @@
 // An exact p-value, which is a fraction that isn't kept in its lowest terms.
 import big { Nat }
-import ./change { Alpha, certainty, times }
+import ./arithmetic { times }
+import ./change { Alpha, certainty }
 import ./evidence { Evidence }
 import ./fraction { Fraction }
 

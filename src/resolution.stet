@@ -1,11 +1,11 @@
 // Notices a clock whose tick is too long to show a change of the size threshold. Rank tests handle
 // its ties exactly, but a slowdown of half a tick leaves the typical timing where it was.
 import big { Nat }
-import ./change { MinShift, hundred_percent, times }
+import ./arithmetic { divide, power_of_ten, times }
+import ./change { MinShift, hundred_percent }
 import ./evidence { Timing, values }
 import ./file_format { Number }
 import ./input { Reading }
-import ./numbers { power_of_ten }
 import ./pool { Pool, are_all_same, is_middle }
 
 // What's known of the clock is the first of these that applies.
@@ -63,15 +63,6 @@ pub spec fn resolution_of(pool: [Int], shift: MinShift, tick: Number?) -> Resolu
   if is_coarse { :coarse } else { :fine }
 }
 
-fn divided(number: Nat, divisor: u64) -> Nat {
-  require divisor > 0
-
-  claim result.value() == number.value() / divisor
-
-  division = number.div_rem(Nat.from_u64(divisor)) else panic("the divisor isn't zero")
-  division.quotient
-}
-
 fn count_within(pool: Pool, low: Timing, distance: Nat) -> Int {
   claim result == number_within(values(pool.timings), low.value(), distance.value())
 
@@ -118,8 +109,9 @@ pub fn Resolution.of(
   if tick is none and pool.timings.all(timing => timing.compare(middle) == 0) { return :unknown }
   if tick is some(stated) and could_hide_shift(stated, middle, shift) { return :long_tick }
 
-  threshold = divided(times(middle, u64(shift.units)), hundred_percent)
-  if finds_ticks(pool, divided(threshold, error_divisor), threshold) { :coarse } else { :fine }
+  threshold = divide(times(middle, u64(shift.units)), Nat.from_u64(hundred_percent), :down)
+  error = divide(threshold, Nat.from_u64(error_divisor), :down)
+  if finds_ticks(pool, error, threshold) { :coarse } else { :fine }
 }
 
 // The clock is the same, whichever side its timings are on.

@@ -1,7 +1,8 @@
 // A benchmark's typical shift: the median ratio over all pairs of an old and a new timing, which is
 // the Hodges-Lehmann estimate for ratios.
 import big { Nat }
-import ./change { hundred_percent, times }
+import ./arithmetic { times }
+import ./change { hundred_percent }
 import ./evidence { Timing }
 
 // How much the longer time exceeds the shorter, in hundredths of a percent. It's rounded down, so

@@ -1,9 +1,10 @@
 // Gives a benchmark its verdict. Finding no change isn't enough to call it unchanged: the timings
 // have to rule one out.
 import big { Nat }
+import ./arithmetic { times }
 import ./change {
   MinShift, Thresholds, hundred_percent, is_significant, passes_evidence, passes_rank_test,
-  passes_size, times,
+  passes_size,
 }
 import ./distribution { go_counted_truly }
 import ./evidence { Evidence, Timing, values }
