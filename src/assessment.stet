@@ -108,7 +108,7 @@ pub fn assess(benchmark: Benchmark, thresholds: Thresholds, tick: Reading?) -> A
   // The evidence that's reported comes from counts that were checked for these very samples.
   spec sizes = (benchmark.before.size, benchmark.after.size)
   claim if succeeds and result.comparison is some(comparison) {
-    comparison.evidence.all.value() == ways(sizes.0 + sizes.1, min(sizes.0, sizes.1))
+    comparison.evidence.p.whole.value() == ways(sizes.0 + sizes.1, min(sizes.0, sizes.1))
   }
 
   claim if succeeds {

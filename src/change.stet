@@ -1,34 +1,26 @@
 // Decides whether timings changed, by the user's two thresholds.
 import ./arithmetic { times }
 import ./evidence { Evidence, Timing, values }
+import ./p_value { Alpha }
 import ./textbook { all_count, extreme_count, lead_of, swapping_negates_the_lead }
 
-pub type Probability = Decimal(9)
-pub type Alpha = Probability where 0 < it < 1, "must be above 0 and below 1"
 pub type Percent = Decimal(2)
 pub type MinShift = Percent where it >= 0, "can't be negative"
 
 pub data Thresholds { alpha: Alpha, min_shift: MinShift }
 
-pub const certainty = 1_000_000_000  // The units of a Probability in 1.
-pub const hundred_percent = 10_000   // The units of a Percent in 100%.
+pub const hundred_percent = 10_000  // The units of a Percent in 100%.
 
 pub type Change = slower | faster
 
 // The evidence threshold: the p-value is at most alpha.
 pub spec fn passes_evidence(evidence: Evidence, alpha: Alpha) -> Bool {
-  evidence.extreme.value() * 1_000_000_000 <= evidence.all.value() * alpha.units
+  evidence.p.part.value() * 1_000_000_000 <= evidence.p.whole.value() * alpha.units
 }
 
 // The same, of the textbook's p-value for these timings.
 pub spec fn passes_rank_test(before: [Int], after: [Int], alpha: Alpha) -> Bool {
   extreme_count(before, after) * 1_000_000_000 <= all_count(before, after) * alpha.units
-}
-
-pub fn is_significant(evidence: Evidence, alpha: Alpha) -> Bool {
-  claim result == passes_evidence(evidence, alpha)
-
-  times(evidence.extreme, certainty).compare(times(evidence.all, u64(alpha.units))) <= 0
 }
 
 pub spec fn grew_by(from: Timing, to: Timing, shift: MinShift) -> Bool {
@@ -72,7 +64,7 @@ pub fn detect(
   proof growth_leads(before, after, thresholds.min_shift)
   proof growth_goes_one_way(before, after, thresholds.min_shift)
 
-  if not is_significant(evidence, thresholds.alpha) { return none }
+  if not evidence.p.passes(thresholds.alpha) { return none }
   if mostly_grew(before, after, thresholds.min_shift) { return :slower }
   if mostly_grew(after, before, thresholds.min_shift) { return :faster }
   none

@@ -2,6 +2,7 @@
 import big { Nat }
 import ./distribution { Distribution, count_beyond, go_counted_truly }
 import ./divisions { ways }
+import ./p_value { PValue }
 import ./pool { Pool }
 import ./textbook { all_count, extreme_count, lead_of, rank_of, ranks_of }
 
@@ -40,20 +41,18 @@ fn pooled_ranks(before: [Timing], after: [Timing]) -> List<Int> {
   ranks.sorted()
 }
 
-// Of `all` the ways to divide the samples, `extreme` have a lead at least as far from zero as the
-// real one. Their ratio is the two-sided p-value.
-pub data Evidence { lead: Int, extreme: Nat, all: Nat }
+// `p` is the two-sided p-value. Its whole is the number of ways to divide the samples, and its part
+// is how many of those have a lead at least as far from zero as the real one.
+pub data Evidence { lead: Int, p: PValue }
 
 pub spec fn Evidence.is_about(self, before: [Int], after: [Int]) -> Bool {
   @lead == lead_of(before, after)
-    and @extreme.value() == extreme_count(before, after)
-    and @all.value() == all_count(before, after)
+    and @p.part.value() == extreme_count(before, after)
+    and @p.whole.value() == all_count(before, after)
 }
 
 pub spec fn Evidence.is_mirror_of(self, other: Evidence) -> Bool {
-  @lead == -other.lead
-    and @extreme.value() == other.extreme.value()
-    and @all.value() == other.all.value()
+  @lead == -other.lead and @p.value() == other.p.value()
 }
 
 fn Evidence.from_distribution(
@@ -61,18 +60,19 @@ fn Evidence.from_distribution(
   after: [Timing],
   distribution: Distribution,
 ) -> Evidence {
-  claim result.lead == lead_of(values(before), values(after)) and result.all == distribution.all
-  claim result.extreme.value() == count_beyond(distribution.tallies, result.lead.abs())
+  claim result.lead == lead_of(values(before), values(after)) and result.p.whole == distribution.all
+  claim result.p.part.value() == count_beyond(distribution.tallies, result.lead.abs())
 
   observed = lead(before, after)
-  Evidence { lead: observed, extreme: distribution.beyond(observed.abs()), all: distribution.all }
+  p = PValue { part: distribution.beyond(observed.abs()), whole: distribution.all }
+  Evidence { lead: observed, p }
 }
 
 pub fn Evidence.of(before: [Timing], after: [Timing]) -> Evidence {
   claim if succeeds {
     result.lead == lead_of(values(before), values(after))
-      and result.all.value() == ways(before.size + after.size, min(before.size, after.size))
-      and result.extreme.value() <= result.all.value()
+      and result.p.whole.value() == ways(before.size + after.size, min(before.size, after.size))
+      and result.p.part.value() <= result.p.whole.value()
   }
 
   // **The p-value is the textbook's,** for these very samples.

@@ -1,8 +1,8 @@
 import ./helpers { SmallTimings, as_ints, every_division, timings }
 
 fn odds(before: [Int], after: [Int]) -> Text {
-  evidence = Evidence.of(timings(before), timings(after))
-  "{evidence.extreme} of {evidence.all}"
+  p = Evidence.of(timings(before), timings(after)).p
+  "{p.part} of {p.whole}"
 }
 
 expect odds([1, 2, 3, 4], [5, 6, 7, 8]) == "2 of 70"

@@ -1,13 +1,13 @@
 // How often luck alone raises a false alarm. None of this is run.
 part proofs/luck
 
-import ./change { Alpha, Thresholds, passes_rank_test }
+import ./change { Thresholds, passes_rank_test }
 import ./divisions { count_far, totals_of }
 import ./evidence { Timing, values }
 import ./file_format { Number }
 import ./fraction { Fraction }
 import ./holm { passes_holm }
-import ./p_value { limit_of }
+import ./p_value { Alpha, limit_of }
 import ./suite { p_of, verdict_in_suite }
 import ./textbook { Division, divisions_of, extreme_count, lead_of, ranks_of }
 import ./verdict { verdict_for }

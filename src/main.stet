@@ -5,12 +5,13 @@ import cli
 import io
 import ./arrangements { Arrangements }
 import ./assessment { Assessment, assess, clock_is_in_doubt, exit_code }
-import ./change { Alpha, MinShift, Thresholds }
+import ./change { MinShift, Thresholds }
 import ./distribution { Distribution, go_counted_truly }
 import ./evidence { values }
 import ./file_format { Number }
 import ./holm { is_suite_p }
 import ./input { Benchmark, Reading, Run }
+import ./p_value { Alpha }
 import ./report
 import ./suite { has_both_sides, is_at_most_hedged, p_of, p_values_of, verdict_in_suite }
 import ./verdict { Verdict, resolution_for, verdict_for }

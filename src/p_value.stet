@@ -1,9 +1,12 @@
 // An exact p-value, which is a fraction that isn't kept in its lowest terms.
 import big { Nat }
 import ./arithmetic { times }
-import ./change { Alpha, certainty }
-import ./evidence { Evidence }
 import ./fraction { Fraction }
+
+pub type Probability = Decimal(9)
+pub type Alpha = Probability where 0 < it < 1, "must be above 0 and below 1"
+
+const certainty = 1_000_000_000  // The units of a Probability in 1.
 
 // No count comes near 8 TB. Saying so tells the prover that every comparison in a sort returns.
 type Count = Nat where it.limbs.size <= 1 << 40
@@ -20,10 +23,6 @@ pub spec fn fractions(p_values: [PValue]) -> [Fraction] { p_values.map(p => p.va
 
 pub spec fn limit_of(alpha: Alpha) -> Fraction {
   Fraction { part: alpha.units, whole: 1_000_000_000 }
-}
-
-pub fn PValue.of(evidence: Evidence) -> PValue {
-  PValue { part: evidence.extreme, whole: evidence.all }
 }
 
 pub fn PValue.is_below(self, other: PValue) -> Bool {

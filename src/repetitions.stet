@@ -1,8 +1,7 @@
 // How many repetitions a test needs.
 import big { Nat }
-import ./change { Alpha, is_significant }
 import ./distribution { ways_to_choose }
-import ./evidence { Evidence }
+import ./p_value { Alpha, PValue }
 
 // The fewest timings on each side that could pass the evidence threshold. At best the sides don't
 // overlap, and then just two arrangements are that extreme: the real one and its opposite.
@@ -10,9 +9,8 @@ import ./evidence { Evidence }
 pub fn fewest_useful(alpha: Alpha, suite_size: Size = 1) -> Size {
   var size = 1
   loop {
-    all = ways_to_choose(2 * size, size)
-    best = Evidence { lead: size * size, extreme: Nat.from_u64(u64(2 * suite_size)), all }
-    if is_significant(best, alpha) { return size }
+    best = PValue { part: Nat.from_u64(u64(2 * suite_size)), whole: ways_to_choose(2 * size, size) }
+    if best.passes(alpha) { return size }
     size += 1
   }
 }

@@ -1,3 +1,4 @@
+import ./evidence { Evidence }
 import ./helpers { timings }
 
 expect fewest_useful(0.1) == 3 and fewest_useful(0.05) == 4 and fewest_useful(0.01) == 5
@@ -12,7 +13,7 @@ expect fewest_useful(0.000000001, 1_000_000) == 28
 fn passes_when_apart(size: Size, alpha: Alpha) -> Bool {
   before = timings(List.filled_by(size, at => at))
   after = timings(List.filled_by(size, at => size + at))
-  is_significant(Evidence.of(before, after), alpha)
+  Evidence.of(before, after).p.passes(alpha)
 }
 
 test "the fewest useful repetitions can pass, and one fewer can't" (alpha: Alpha) {

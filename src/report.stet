@@ -2,12 +2,11 @@
 import printf
 import unicode
 import ./assessment { Assessment, Comparison, clock_advice }
-import ./change { Alpha }
 import ./drift { Drift }
 import ./evidence { Timing }
 import ./input { Benchmark }
 import ./numbers
-import ./p_value { PValue }
+import ./p_value { Alpha }
 import ./repetitions
 import ./shift { Growth, Shift }
 
@@ -72,7 +71,7 @@ fn row(assessment: Assessment, is_suite: Bool) -> List<Text> {
   }
 
   measured
-    + [describe_shift(comparison.shift), numbers.p_value(PValue.of(comparison.evidence))]
+    + [describe_shift(comparison.shift), numbers.p_value(comparison.evidence.p)]
     + suite_p
     + [describe_drift(comparison.drift_before, comparison.drift_after), comparison.verdict.label]
 }
@@ -134,8 +133,8 @@ fn advice(assessment: Assessment, bar: Bar) -> List<Text> {
 }
 
 fn exact_counts(comparison: Comparison) -> Text {
-  evidence = comparison.evidence
-  "{evidence.extreme} of {evidence.all} arrangements are at least this extreme."
+  p = comparison.evidence.p
+  "{p.part} of {p.whole} arrangements are at least this extreme."
 }
 
 fn summary(assessments: [Assessment]) -> Text {

@@ -1,6 +1,7 @@
 import ./change { Percent, Thresholds }
 import ./evidence { Evidence }
 import ./helpers { SmallTimings, as_ints, timings }
+import ./p_value { PValue }
 
 fn shift(before: [Int], after: [Int]) -> Shift { typical_shift(timings(before), timings(after)) }
 fn hundredths(amount: u64) -> Growth { :by(Nat.from_u64(amount)) }
@@ -27,7 +28,7 @@ test "the shift reaches the size threshold exactly when the verdict says so" (
 ) {
   before = timings(as_ints(drawn_before))
   after = timings(as_ints(drawn_after))
-  overwhelming = Evidence { lead: 0, extreme: Nat.zero(), all: Nat.from_u64(1) }
+  overwhelming = Evidence { lead: 0, p: PValue { part: Nat.zero(), whole: Nat.from_u64(1) } }
   thresholds: List<Percent> = [0, 20, 33.33, 33.34, 50, 100, 500, 500.01]
   for min_shift in thresholds {
     expected: change.Change? = match typical_shift(before, after) {

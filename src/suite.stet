@@ -1,12 +1,12 @@
 // Makes alpha a threshold for a whole suite of benchmarks, each of which has been assessed alone.
 import ./assessment { Assessment, Comparison }
-import ./change { Alpha, Thresholds }
+import ./change { Thresholds }
 import ./evidence { Timing, values }
 import ./file_format { Number }
 import ./fraction { Fraction }
 import ./holm { Holm, is_suite_p, passes_holm }
 import ./input { Benchmark }
-import ./p_value { PValue, fractions, limit_of }
+import ./p_value { Alpha, fractions, limit_of }
 import ./textbook { all_count, extreme_count }
 import ./verdict { Verdict, is_exact_zero, verdict_for }
 
@@ -51,9 +51,7 @@ pub spec fn is_at_most_hedged(judged: Assessment, alone: Assessment) -> Bool {
     and (second.verdict == first.verdict or second.verdict == with_maybe(first.verdict))
 }
 
-spec fn found_p(comparison: Comparison) -> Fraction {
-  Fraction { part: comparison.evidence.extreme.value(), whole: comparison.evidence.all.value() }
-}
+spec fn found_p(comparison: Comparison) -> Fraction { comparison.evidence.p.value() }
 
 pub spec fn found_ps(assessments: [Assessment]) -> [Fraction] {
   assessments.filter_map(one => one.comparison.map(found => found_p(found)))
@@ -83,7 +81,7 @@ fn reconsider(assessment: Assessment, holm: Holm, alpha: Alpha) -> Assessment {
   }
 
   alone = assessment.comparison else return assessment
-  suite_p = holm.suite_p(PValue.of(alone.evidence))
+  suite_p = holm.suite_p(alone.evidence.p)
   verdict = if suite_p.passes(alpha) { alone.verdict } else { alone.verdict.hedged() }
   Assessment { ..assessment, comparison: Comparison { ..alone, verdict, suite_p } }
 }
@@ -96,7 +94,7 @@ pub fn judge(assessments: [Assessment], size: Size, alpha: Alpha) -> List<Assess
     follows_holm(result[at], alone, found_ps(assessments), size, alpha)
   }
 
-  p_values = assessments.filter_map(one => one.comparison.map(found => PValue.of(found.evidence)))
+  p_values = assessments.filter_map(one => one.comparison.map(found => found.evidence.p))
   spec all = found_ps(assessments)
   prove fractions(p_values) == all
   holm = Holm.of(p_values, size)

@@ -3,8 +3,7 @@
 import big { Nat }
 import ./arithmetic { times }
 import ./change {
-  MinShift, Thresholds, hundred_percent, is_significant, passes_evidence, passes_rank_test,
-  passes_size,
+  MinShift, Thresholds, hundred_percent, passes_evidence, passes_rank_test, passes_size,
 }
 import ./distribution { go_counted_truly }
 import ./evidence { Evidence, Timing, values }
@@ -173,7 +172,7 @@ pub fn Findings.of(before: [Timing], after: [Timing], shift: MinShift, tick: Rea
 }
 
 fn rules_out_growth(evidence: Evidence, thresholds: Thresholds) -> Bool {
-  evidence.lead < 0 and is_significant(evidence, thresholds.alpha)
+  evidence.lead < 0 and evidence.p.passes(thresholds.alpha)
 }
 
 pub fn decide(

@@ -1,5 +1,5 @@
-import ./change { Alpha }
 import ./helpers { SmallTimings, StatedTick, as_ints, timings }
+import ./p_value { Alpha }
 
 fn verdict(
   before: [Int],
