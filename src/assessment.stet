@@ -1,12 +1,13 @@
 // Everything that's concluded about each benchmark, and what that means for the build.
+import ./benchmark { Benchmark }
 import ./change { MinShift, Thresholds, passes_evidence, passes_size }
 import ./distribution { go_counted_truly }
 import ./divisions { ways }
 import ./drift { Drift }
 import ./evidence { Evidence, values }
-import ./input { Benchmark, Reading }
 import ./p_value { PValue }
 import ./pool { are_all_same, is_middle }
+import ./reading { Reading }
 import ./resolution { Resolution, is_too_long }
 import ./shift { Shift, typical_shift }
 import ./verdict { Findings, Verdict, decide, resolution_for, verdict_for }

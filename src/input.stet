@@ -1,12 +1,7 @@
 // Reads files of timings, where each line is a benchmark's name and one or more of its timings.
-import big { Nat }
 import system
-import ./arithmetic { power_of_ten }
-import ./evidence { Timing, values }
 import ./file_format { Number, lines_of, number_in, numbers_for, without_marks }
-
-// A timing exactly as it was written: `digits` divided by 10 to the power `places`.
-pub type Reading { digits: Nat, pub readonly places: Int }
+import ./reading { Reading, as_numbers, parse_reading }
 
 const byte_order_mark = '\u{feff}'
 
@@ -26,10 +21,6 @@ spec fn is_visible(word: Str) -> Bool {
 pub type Run { readings: Map<Text, List<Reading>> }
   // **No name hides a character,** which would part it from the same name in the other file.
   claim every name, _ in @readings { is_visible(name) }
-
-pub spec fn Reading.number(self) -> Number { Number { digits: @digits.value(), places: @places } }
-
-spec fn as_numbers(readings: [Reading]) -> [Number] { readings.map(reading => reading.number()) }
 
 pub spec fn Run.numbers(self, name: Text) -> [Number] {
   if @readings.get(name) is some(found) { as_numbers(found) } else { [] }
@@ -61,33 +52,6 @@ InputError is Shown {
       :empty => "there are no timings"
     }
   }
-}
-
-// Three digits cover every float, and keep a short word from standing for a gigantic number.
-fn parse_exponent(text: Str) -> Int? {
-  exponent = try text.to_int()
-  if -999 <= exponent <= 999 { exponent } else { none }
-}
-
-fn parse_reading(word: Str) -> Reading? {
-  claim if result is some(reading) { reading.number() == number_in(word) }
-
-  lower = word.lower_ascii()
-  (mantissa, suffix) = lower.cut('e')
-  exponent = if suffix is some(text) { try parse_exponent(text) } else { 0 }
-  (whole, after_point) = mantissa.cut('.')
-  fraction = after_point else ""
-  digits = try Nat.parse_decimal(whole + fraction, word.size)
-  Reading { digits, places: fraction.size - exponent }
-}
-
-pub Reading is Shown {
-  fn text(self) -> Text { "{@digits}e{-@places}" }
-}
-
-pub Reading is FromText {
-  misfit = "must be a timing such as 12.5"
-  fn read(text: Str) -> Reading? { parse_reading(text) }
 }
 
 // This includes numbers that can't be timings, such as -1.
@@ -167,76 +131,13 @@ pub fn Run.parse(contents: [u8]) -> Run {
   Run { readings }
 }
 
-// Both sides' timings are multiplied by 10 to the power `places`, which makes them all whole. A
-// side is empty if its file didn't have the benchmark.
-pub data Benchmark { name: Text, places: Size, before: List<Timing>, after: List<Timing> }
-
-pub fn Benchmark.is_in_both(self) -> Bool { not @before.is_empty() and not @after.is_empty() }
-
-// The timings are exactly these numbers, all in the benchmark's unit.
-pub spec fn Benchmark.holds(self, before: [Number], after: [Number]) -> Bool {
-  (before + after).all(number => number.places <= @places)
-    and values(@before) == before.map(number => number.scaled(@places))
-    and values(@after) == after.map(number => number.scaled(@places))
-}
-
-pub spec fn are_paired(benchmarks: [Benchmark], before: Run, after: Run) -> Bool {
-  is_complete = every name: Text {
-    if before.numbers(name).size > 0 or after.numbers(name).size > 0 {
-      any one in benchmarks { one.name == name }
-    }
-  }
-
-  is_complete
-    and every at in 1..benchmarks.size { benchmarks[at - 1].name < benchmarks[at].name }
-    and every one in benchmarks { one.holds(before.numbers(one.name), after.numbers(one.name)) }
-}
-
-fn Run.readings_of(self, name: Text) -> List<Reading> {
+pub fn Run.readings_of(self, name: Text) -> List<Reading> {
   claim as_numbers(result) == @numbers(name)
 
   if @readings.get(name) is some(found) { found } else { [] }
 }
 
-pub fn Reading.is_zero(self) -> Bool {
-  claim result == (@number().digits == 0)
-
-  @digits.is_zero()
-}
-
-pub fn Reading.scaled(self, places: Int) -> Timing {
-  claim result.value() == @number().scaled(places)
-
-  @digits.mul(power_of_ten(places - @places))
-}
-
-fn Benchmark.of(name: Text, before: [Reading], after: [Reading]) -> Benchmark {
-  claim result.name == name and result.holds(as_numbers(before), as_numbers(after))
-
-  var places = 0
-  for reading in before + after { places = max(places, reading.places) }
-  Benchmark {
-    name,
-    places,
-    before: before.map(reading => reading.scaled(places)),
-    after: after.map(reading => reading.scaled(places)),
-  }
-}
-
-pub spec fn Benchmark.number_of(self, reading: Reading?) -> Number? {
-  written = (try reading).number()
-  Number { ..written, places: written.places - @places }
-}
-
-// Converts a time from the files' unit to the benchmark's, where it may still have a fraction.
-pub fn Benchmark.in_own_unit(self, reading: Reading?) -> Reading? {
-  claim result?.number() == @number_of(reading)
-
-  written = try reading
-  Reading { ..written, places: written.places - @places }
-}
-
-fn names_in(before: Run, after: Run) -> List<Text> {
+pub fn names_in(before: Run, after: Run) -> List<Text> {
   claim every name: Text {
     result.has(name) == (before.readings.has(name) or after.readings.has(name))
   }
@@ -246,13 +147,4 @@ fn names_in(before: Run, after: Run) -> List<Text> {
   var names = (before.readings.keys() + after.readings.keys()).sorted()
   names.dedup()
   names
-}
-
-// Returns every benchmark that's in either run, in order of name.
-pub fn pair_up(before: Run, after: Run) -> List<Benchmark> {
-  // **No benchmark is left out,** or listed twice, and each has all of its timings.
-  claim are_paired(result, before, after)
-
-  names = names_in(before, after)
-  names.map(name => Benchmark.of(name, before.readings_of(name), after.readings_of(name)))
 }

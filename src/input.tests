@@ -1,3 +1,4 @@
+import ./benchmark { Benchmark, pair_up }
 import ./helpers { timings }
 
 fn paired(before: Str, after: Str) -> List<Benchmark> {

@@ -5,13 +5,15 @@ import cli
 import io
 import ./arrangements { Arrangements }
 import ./assessment { Assessment, assess, clock_is_in_doubt, exit_code }
+import ./benchmark { Benchmark, pair_up }
 import ./change { MinShift, Thresholds }
 import ./distribution { Distribution, go_counted_truly }
 import ./evidence { values }
 import ./file_format { Number }
 import ./holm { is_suite_p }
-import ./input { Benchmark, Reading, Run }
+import ./input { Run }
 import ./p_value { Alpha }
+import ./reading { Reading }
 import ./report
 import ./suite { has_both_sides, is_at_most_hedged, p_of, p_values_of, verdict_in_suite }
 import ./verdict { Verdict, resolution_for, verdict_for }
@@ -174,13 +176,13 @@ fn size_of_suite(benchmarks: [Benchmark], options: Options) -> Size? {
 
 fn run(options: Options) -> u8 {
   // Each side is what its own file says.
-  claim before input.pair_up(before, after) {
+  claim before pair_up(before, after) {
     was_read(before, options.before) and was_read(after, options.after)
   }
 
   // **Nothing is left out.** What's printed is a report on all of those benchmarks.
   claim if succeeds {
-    any input.pair_up(_, _) returned benchmarks {
+    any pair_up(_, _) returned benchmarks {
       any report.render(assessments, _, _, _) returned text {
         assessments.map(one => one.benchmark) == benchmarks
           and io.printed() == text.bytes
@@ -207,14 +209,14 @@ fn run(options: Options) -> u8 {
 
   // **A slowdown always fails the build.**
   claim if succeeds and go_counted_truly() {
-    any input.pair_up(_, _) returned benchmarks {
+    any pair_up(_, _) returned benchmarks {
       (result == 1) == any one in benchmarks { slowed_down(one, benchmarks, options) }
     }
   }
 
   // **--allow-unsettled passes every build but one with a slowdown,** which no suite can excuse.
   claim if succeeds and go_counted_truly() and options.allow_unsettled {
-    any input.pair_up(_, _) returned benchmarks {
+    any pair_up(_, _) returned benchmarks {
       (result != 0) == any one in benchmarks { is_slower_alone(one, options) }
     }
   }
@@ -232,7 +234,7 @@ fn run(options: Options) -> u8 {
   }
 
   thresholds = Thresholds { alpha: options.alpha, min_shift: options.min_shift }
-  benchmarks = input.pair_up(read_run(options.before), read_run(options.after))
+  benchmarks = pair_up(read_run(options.before), read_run(options.after))
   suite_size = size_of_suite(benchmarks, options)
   alone = assess_each(benchmarks, thresholds, options.tick)
   proof suite.true_p_values_are_found(alone)

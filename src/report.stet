@@ -2,9 +2,9 @@
 import printf
 import unicode
 import ./assessment { Assessment, Comparison, clock_advice }
+import ./benchmark { Benchmark }
 import ./drift { Drift }
 import ./evidence { Timing }
-import ./input { Benchmark }
 import ./numbers
 import ./p_value { Alpha }
 import ./repetitions

@@ -5,8 +5,8 @@ import ./arithmetic { divide, power_of_ten, times }
 import ./change { MinShift, hundred_percent }
 import ./evidence { Timing, values }
 import ./file_format { Number }
-import ./input { Reading }
 import ./pool { Pool, are_all_same, is_middle }
+import ./reading { Reading }
 
 // What's known of the clock is the first of these that applies.
 pub type Resolution =

@@ -1,11 +1,11 @@
 // Makes alpha a threshold for a whole suite of benchmarks, each of which has been assessed alone.
 import ./assessment { Assessment, Comparison }
+import ./benchmark { Benchmark }
 import ./change { Thresholds }
 import ./evidence { Timing, values }
 import ./file_format { Number }
 import ./fraction { Fraction }
 import ./holm { Holm, is_suite_p, passes_holm }
-import ./input { Benchmark }
 import ./p_value { Alpha, fractions, limit_of }
 import ./textbook { all_count, extreme_count }
 import ./verdict { Verdict, is_exact_zero, verdict_for }

@@ -8,7 +8,7 @@ import ./change {
 import ./distribution { go_counted_truly }
 import ./evidence { Evidence, Timing, values }
 import ./file_format { Number }
-import ./input { Reading }
+import ./reading { Reading }
 import ./resolution { Resolution, resolution_of }
 import ./textbook { all_count, lead_of }
 
