@@ -206,7 +206,7 @@ about one in two billion, or if they were forged to.
 - If both files are accepted, each benchmark in either is assessed once, with exactly the timings on
   its lines, in order and on the right side. Byte-order marks at a line's start make no difference to
   that.
-- No accepted name holds a character that `is_invisible` in src/input.stet lists.
+- No accepted name holds a character that `is_forbidden` in src/characters.stet lists.
 - Each benchmark gets one row of the table, with its name, its numbers of timings and, if both files
   have it, its verdict.
 - A suite changes no verdict except to put "maybe" before it, and gives exit code 0 only if the
@@ -218,7 +218,7 @@ about one in two billion, or if they were forged to.
 **Only tested:**
 - That Go's counts are true, against brute force and a plain count, and that true ones pass the checks.
 - The limits on time and memory that "How much it can count" promises.
-- That `is_invisible` lists just the forbidden characters, and that marks at a line's start never
+- That `is_forbidden` lists just the forbidden characters, and that marks at a line's start never
   change whether a file is accepted.
 - Which files and words are accepted, how options are read, and the messages and exit code of an error.
 - That a build with nothing slower or unsettled does exit with 0 without `--allow-unsettled`.

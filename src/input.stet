@@ -1,21 +1,8 @@
 // Reads files of timings, where each line is a benchmark's name and one or more of its timings.
 import system
+import ./characters { first_forbidden, is_visible }
 import ./file_format { Number, lines_of, number_in, numbers_for, without_marks }
 import ./reading { Reading, as_numbers, parse_reading }
-
-const byte_order_mark = '\u{feff}'
-
-// These look like a space or like nothing, but don't separate words.
-fn is_invisible(c: Char) -> Bool {
-  c == byte_order_mark
-    or c is '\u{b}' | '\u{85}' | '\u{a0}' | '\u{1680}' | '\u{2000}'..='\u{200b}'
-    or c is '\u{2028}' | '\u{2029}' | '\u{202f}' | '\u{205f}' | '\u{3000}'
-}
-
-spec fn is_visible(word: Str) -> Bool {
-  opaque
-  every c in word.char_list() { not is_invisible(c) }
-}
 
 // The timings in one file, by benchmark, in the order that they were taken.
 pub type Run { readings: Map<Text, List<Reading>> }
@@ -75,21 +62,6 @@ fn split_lines(contents: [u8]) -> List<List<u8>> {
 
   plain = contents.replace("\r\n", "\n").replace("\r", "\n")
   plain.split('\n').map(line => skip_marks(line))
-}
-
-// A mark in a comment is where another file was joined on, whose first line would be lost.
-fn first_forbidden(words: [Str], is_comment: Bool) -> Char? {
-  claim if result is none and not is_comment {
-    every word in words { is_visible(word) }
-  }
-
-  for word in words {
-    for c in word.chars {
-      if c == byte_order_mark or (is_invisible(c) and not is_comment) { return c }
-    }
-  }
-
-  none
 }
 
 pub fn Run.parse(contents: [u8]) -> Run {
