@@ -5,6 +5,7 @@ import ./distribution { go_counted_truly }
 import ./divisions { ways }
 import ./drift { Drift }
 import ./evidence { Evidence, values }
+import ./mirror
 import ./p_value { PValue }
 import ./pool { are_all_same, is_middle }
 import ./reading { Reading }
@@ -120,7 +121,7 @@ pub fn assess(benchmark: Benchmark, thresholds: Thresholds, tick: Reading?) -> A
   after = benchmark.after
   if before.is_empty() or after.is_empty() { return Assessment { benchmark, comparison: none } }
 
-  proof verdict.the_rules_are_mirrored(before, after, thresholds, stated)
+  proof mirror.the_rules_are_mirrored(before, after, thresholds, stated)
   findings = Findings.of(before, after, thresholds.min_shift, benchmark.in_own_unit(tick))
   comparison = Comparison {
     verdict: decide(before, after, findings, thresholds),

@@ -28,7 +28,7 @@ fn lead(before: [Timing], after: [Timing]) -> Int {
   after.sum(timing => centered_rank(timing, pool))
 }
 
-fn pooled_ranks(before: [Timing], after: [Timing]) -> List<Int> {
+internal fn pooled_ranks(before: [Timing], after: [Timing]) -> List<Int> {
   claim is_permutation(result, ranks_of(values(before) + values(after))) and result.is_sorted()
 
   pool = Pool.of(before + after)
@@ -55,7 +55,7 @@ pub spec fn Evidence.is_mirror_of(self, other: Evidence) -> Bool {
   @lead == -other.lead and @p.value() == other.p.value()
 }
 
-fn Evidence.from_distribution(
+internal fn Evidence.from_distribution(
   before: [Timing],
   after: [Timing],
   distribution: Distribution,
@@ -84,30 +84,4 @@ pub fn Evidence.of(before: [Timing], after: [Timing]) -> Evidence {
   proof textbook.either_side_can_be_counted(values(before), values(after), ranks, chosen)
   distribution = Distribution.of(ranks, chosen)
   Evidence.from_distribution(before, after, distribution)
-}
-
-// Go is asked the same question whichever side comes first.
-pub proof fn swapping_keeps_the_ranks(before: [Timing], after: [Timing]) {
-  claim if pooled_ranks(before, after) returns ranks {
-    if pooled_ranks(after, before) returns swapped { swapped == ranks }
-  }
-
-  textbook.ranks_ignore_the_order(values(before) + values(after), values(after) + values(before))
-  if pooled_ranks(before, after) returns ranks and pooled_ranks(after, before) returns swapped {
-    prove is_permutation(swapped, ranks)  // This saves the prover a long search.
-  }
-}
-
-pub proof fn swapping_mirrors_the_evidence(
-  before: [Timing],
-  after: [Timing],
-  distribution: Distribution,
-) {
-  claim if Evidence.from_distribution(before, after, distribution) returns evidence {
-    if Evidence.from_distribution(after, before, distribution) returns swapped {
-      swapped.is_mirror_of(evidence)
-    }
-  }
-
-  textbook.swapping_negates_the_lead(values(before), values(after))
 }

@@ -148,38 +148,6 @@ pub proof fn true_p_values_are_found(assessments: [Assessment]) {
   if assessments.size > 0 { true_p_values_are_found(assessments[..assessments.size - 1]) }
 }
 
-pub spec fn swapped(benchmarks: [Benchmark]) -> [Benchmark] {
-  benchmarks.map(one => Benchmark { ..one, before: one.after, after: one.before })
-}
-
-// A suite p depends on nothing but the p-values and the size, so swapping keeps that too.
-pub proof fn swapping_keeps_the_p_values(benchmarks: [Benchmark]) {
-  claim p_values_of(swapped(benchmarks)) == p_values_of(benchmarks)
-
-  if benchmarks.last() is some(last) {
-    swapping_keeps_the_p_values(benchmarks[..benchmarks.size - 1])
-    textbook.swapping_keeps_the_p_value(values(last.before), values(last.after))
-  }
-}
-
-// **Mirrored verdicts,** "maybe" ones included.
-pub proof fn the_rules_are_mirrored(
-  before: [Timing],
-  after: [Timing],
-  thresholds: Thresholds,
-  tick: Number?,
-  all: [Benchmark],
-  size: Int,
-) {
-  claim p_of(values(after), values(before)) == p_of(values(before), values(after))
-  claim verdict_in_suite(after, before, thresholds, tick, p_values_of(swapped(all)), size)
-    == verdict_in_suite(before, after, thresholds, tick, p_values_of(all), size).mirrored()
-
-  swapping_keeps_the_p_values(all)
-  textbook.swapping_keeps_the_p_value(values(before), values(after))
-  verdict.the_rules_are_mirrored(before, after, thresholds, tick)
-}
-
 // **A tick never changes which benchmarks are slower or faster,** or maybe so.
 pub proof fn a_tick_keeps_other_verdicts(
   before: [Timing],

@@ -1,5 +1,7 @@
 // Gives a benchmark its verdict. Finding no change isn't enough to call it unchanged: the timings
 // have to rule one out.
+part proofs/verdict
+
 import big { Nat }
 import ./arithmetic { times }
 import ./change {
@@ -31,6 +33,16 @@ pub fn Verdict.hedged(self) -> Verdict {
   }
 }
 
+pub spec fn Verdict.mirrored(self) -> Verdict {
+  match self {
+    :slower => :faster
+    :faster => :slower
+    :maybe_slower => :maybe_faster
+    :maybe_faster => :maybe_slower
+    else => self
+  }
+}
+
 // A tick of 0 was stated, and every timing is zero, as in a count of allocations.
 pub spec fn is_exact_zero(pool: [Int], tick: Number?) -> Bool {
   tick is some(stated) and stated.digits == 0 and every timing in pool { timing == 0 }
@@ -38,7 +50,7 @@ pub spec fn is_exact_zero(pool: [Int], tick: Number?) -> Bool {
 
 // One side's timings, for judging the clock and ruling out a change. Zero grown by any share is
 // still zero, so an exact count of zero could never settle. It's taken for a count of one.
-spec fn as_judged(side: [Timing], other_side: [Timing], tick: Number?) -> [Int] {
+pub spec fn as_judged(side: [Timing], other_side: [Timing], tick: Number?) -> [Int] {
   is_zero = is_exact_zero(values(side) + values(other_side), tick)
   if is_zero { side.map(_ => 1) } else { values(side) }
 }
@@ -220,119 +232,4 @@ pub fn decide(
     and rules_out_growth(findings.against_speedup, thresholds)
   if is_large or not is_bounded { return :needs_more }
   if findings.resolution == :fine { :unchanged } else { :too_coarse }
-}
-
-// **Too little data is never "unchanged".** It takes at least 1/alpha ways to divide the samples,
-// and no number of them is enough with a size threshold of 0.
-pub proof fn unchanged_takes_enough_data(
-  before: [Timing],
-  after: [Timing],
-  thresholds: Thresholds,
-  tick: Number?,
-) {
-  require verdict_for(before, after, thresholds, tick) == :unchanged
-
-  claim all_count(values(before), values(after)) * thresholds.alpha.units >= 1_000_000_000
-  claim thresholds.min_shift > 0
-
-  judged_before = as_judged(before, after, tick)
-  seen = grown_by(as_judged(after, before, tick), 0)
-  textbook.the_real_division_counts(grown_by(judged_before, thresholds.min_shift.units), seen)
-  textbook.swapping_negates_the_lead(grown_by(judged_before, 0), seen)
-}
-
-// **A tick never changes which benchmarks are slower or faster.** Exact zeros aside, nor does it
-// change which need more repetitions, or excuse a clock that the timings show to be coarse.
-pub proof fn a_tick_keeps_other_verdicts(
-  before: [Timing],
-  after: [Timing],
-  thresholds: Thresholds,
-  tick: Number,
-) {
-  spec guessed = verdict_for(before, after, thresholds, none)
-  spec stated = verdict_for(before, after, thresholds, tick)
-  spec is_unknown = resolution_for(before, after, thresholds.min_shift, none) == :unknown
-  claim every kept in [Verdict.slower, :faster] { (stated == kept) == (guessed == kept) }
-  claim if not is_exact_zero(values(before) + values(after), tick) {
-    (stated == :needs_more) == (guessed == :needs_more)
-      and if guessed == :too_coarse and not is_unknown { stated == :too_coarse }
-  }
-}
-
-spec fn are_all(timings: [Timing], count: Int) -> Bool {
-  timings.size > 0 and every timing in timings { timing.value() == count }
-}
-
-// **An exact count of zero is judged like any other.**
-pub proof fn exact_zeros_are_judged_as_ones(
-  before: [Timing],
-  after: [Timing],
-  ones_before: [Timing],
-  ones_after: [Timing],
-  thresholds: Thresholds,
-  tick: Number,
-) {
-  require tick.digits == 0, are_all(before, 0), are_all(after, 0)
-  require are_all(ones_before, 1), ones_before.size == before.size
-  require are_all(ones_after, 1), ones_after.size == after.size
-
-  claim verdict_for(before, after, thresholds, tick)
-    == verdict_for(ones_before, ones_after, thresholds, tick)
-
-  shift = thresholds.min_shift
-  prove as_judged(before, after, tick) == as_judged(ones_before, ones_after, tick)
-  prove as_judged(after, before, tick) == as_judged(ones_after, ones_before, tick)
-  prove not passes_size(before, after, shift) and not passes_size(after, before, shift)
-  prove not passes_size(ones_before, ones_after, shift)
-  prove not passes_size(ones_after, ones_before, shift)
-}
-
-pub spec fn Verdict.mirrored(self) -> Verdict {
-  match self {
-    :slower => :faster
-    :faster => :slower
-    :maybe_slower => :maybe_faster
-    :maybe_faster => :maybe_slower
-    else => self
-  }
-}
-
-// **Mirrored verdicts.** The clock is the same either way, and so is the advice on it.
-pub proof fn the_rules_are_mirrored(
-  before: [Timing],
-  after: [Timing],
-  thresholds: Thresholds,
-  tick: Number?,
-) {
-  claim verdict_for(after, before, thresholds, tick)
-    == verdict_for(before, after, thresholds, tick).mirrored()
-  claim resolution_for(after, before, thresholds.min_shift, tick)
-    == resolution_for(before, after, thresholds.min_shift, tick)
-
-  textbook.swapping_keeps_the_p_value(values(before), values(after))
-  resolution.order_is_ignored(
-    as_judged(before, after, tick) + as_judged(after, before, tick),
-    as_judged(after, before, tick) + as_judged(before, after, tick),
-    thresholds.min_shift,
-    tick,
-  )
-  change.growth_goes_one_way(before, after, thresholds.min_shift)
-}
-
-// `decide` also mirrors findings that came from wrong counts, as long as they're mirrored.
-pub proof fn swapping_mirrors_the_verdict(
-  before: [Timing],
-  after: [Timing],
-  findings: Findings,
-  swapped: Findings,
-  thresholds: Thresholds,
-) {
-  require swapped.direct.is_mirror_of(findings.direct)
-  require swapped.against_slowdown == findings.against_speedup
-  require swapped.against_speedup == findings.against_slowdown
-  require swapped.resolution == findings.resolution
-
-  claim if decide(before, after, findings, thresholds) returns verdict {
-    if decide(after, before, swapped, thresholds) returns other { other == verdict.mirrored() }
-  }
 }
