@@ -1,5 +1,5 @@
 // Everything that's concluded about each benchmark, and what that means for the build.
-import ./benchmark { Benchmark }
+import ./benchmark { Benchmark, has_both_sides }
 import ./change { MinShift, Thresholds, passes_evidence, passes_size }
 import ./distribution { go_counted_truly }
 import ./divisions { ways }
@@ -40,6 +40,31 @@ pub table clock_advice(verdict: Verdict, resolution: Resolution) -> ClockAdvice?
 // There's no comparison if only one of the files has the benchmark.
 pub data Assessment { benchmark: Benchmark, comparison: Comparison? }
 
+// There's a comparison just if both files have the benchmark, and its evidence is about its
+// timings.
+pub spec fn has_true_p(assessment: Assessment) -> Bool {
+  benchmark = assessment.benchmark
+  found = assessment.comparison else return not has_both_sides(benchmark)
+  has_both_sides(benchmark)
+    and found.evidence.is_about(values(benchmark.before), values(benchmark.after))
+}
+
+// The benchmark is assessed as it should be when it's judged alone.
+pub spec fn follows_the_rules(
+  assessment: Assessment,
+  thresholds: Thresholds,
+  tick: Reading?,
+) -> Bool {
+  before = assessment.benchmark.before
+  after = assessment.benchmark.after
+  stated = assessment.benchmark.number_of(tick)
+  has_true_p(assessment)
+    and if assessment.comparison is some(found) {
+      found.verdict == verdict_for(before, after, thresholds, stated)
+        and found.resolution == resolution_for(before, after, thresholds.min_shift, stated)
+    }
+}
+
 // For all that the user has said, the clock may have hidden a slowdown.
 pub spec fn clock_is_in_doubt(benchmark: Benchmark, shift: MinShift, tick: Reading?) -> Bool {
   timings = values(benchmark.before) + values(benchmark.after)
@@ -69,15 +94,10 @@ pub fn assess(benchmark: Benchmark, thresholds: Thresholds, tick: Reading?) -> A
   claim if succeeds { result.benchmark == benchmark }
 
   // **The verdict and the p-value follow from the timings,** by the rules in `verdict_for`.
-  spec stated = benchmark.number_of(tick)
-  claim if succeeds and go_counted_truly() and result.comparison is some(comparison) {
-    comparison.verdict == verdict_for(benchmark.before, benchmark.after, thresholds, stated)
-      and comparison.evidence.is_about(values(benchmark.before), values(benchmark.after))
-      and comparison.resolution
-        == resolution_for(benchmark.before, benchmark.after, thresholds.min_shift, stated)
-  }
+  claim if succeeds and go_counted_truly() { follows_the_rules(result, thresholds, tick) }
 
   // **Mirrored verdicts.** So the swapped benchmark, by the claim above, gets the opposite one.
+  spec stated = benchmark.number_of(tick)
   claim if succeeds and go_counted_truly() and result.comparison is some(comparison) {
     verdict_for(benchmark.after, benchmark.before, thresholds, stated)
       == comparison.verdict.mirrored()
@@ -113,14 +133,12 @@ pub fn assess(benchmark: Benchmark, thresholds: Thresholds, tick: Reading?) -> A
     comparison.evidence.p.whole.value() == ways(sizes.0 + sizes.1, min(sizes.0, sizes.1))
   }
 
-  claim if succeeds {
-    (result.comparison is none) == (benchmark.before.is_empty() or benchmark.after.is_empty())
-  }
+  claim if succeeds { (result.comparison is not none) == has_both_sides(benchmark) }
+
+  if not benchmark.is_in_both() { return Assessment { benchmark, comparison: none } }
 
   before = benchmark.before
   after = benchmark.after
-  if before.is_empty() or after.is_empty() { return Assessment { benchmark, comparison: none } }
-
   proof mirror.the_rules_are_mirrored(before, after, thresholds, stated)
   findings = Findings.of(before, after, thresholds.min_shift, benchmark.in_own_unit(tick))
   comparison = Comparison {

@@ -8,7 +8,15 @@ import ./reading { Reading, as_numbers }
 // side is empty if its file didn't have the benchmark.
 pub data Benchmark { name: Text, places: Size, before: List<Timing>, after: List<Timing> }
 
-pub fn Benchmark.is_in_both(self) -> Bool { not @before.is_empty() and not @after.is_empty() }
+pub spec fn has_both_sides(benchmark: Benchmark) -> Bool {
+  benchmark.before.size > 0 and benchmark.after.size > 0
+}
+
+pub fn Benchmark.is_in_both(self) -> Bool {
+  claim result == has_both_sides(self)
+
+  not @before.is_empty() and not @after.is_empty()
+}
 
 // The timings are exactly these numbers, all in the benchmark's unit.
 pub spec fn Benchmark.holds(self, before: [Number], after: [Number]) -> Bool {

@@ -1,22 +1,20 @@
 // benchverdict [OPTIONS] BEFORE AFTER
 //
 // Reads two files of timings, and prints a verdict for each benchmark.
+part promises
+
 import cli
 import io
 import ./arrangements { Arrangements }
-import ./assessment { Assessment, assess, clock_is_in_doubt, exit_code }
-import ./benchmark { Benchmark, pair_up }
+import ./assessment { Assessment, assess, exit_code, follows_the_rules }
+import ./benchmark { Benchmark, has_both_sides, pair_up }
 import ./change { MinShift, Thresholds }
 import ./distribution { Distribution, go_counted_truly }
-import ./evidence { values }
-import ./file_format { Number }
-import ./holm { is_suite_p }
 import ./input { Run }
 import ./p_value { Alpha }
 import ./reading { Reading }
 import ./report
-import ./suite { has_both_sides, is_at_most_hedged, p_of, p_values_of, verdict_in_suite }
-import ./verdict { Verdict, resolution_for, verdict_for }
+import ./suite { is_at_most_hedged }
 
 type SuiteSize = Int where 1 <= it <= 1_000_000, "must be from 1 to 1,000,000"
 
@@ -46,10 +44,6 @@ Options is cli.Cli {
 
 type Failure { message: LogLine }
 
-spec fn was_read(run: Run, file: cli.File) -> Bool {
-  any io.read(path, _) returned contents { path == file.path() and run.is_read_from(contents) }
-}
-
 fn read_run(file: cli.File) -> Run {
   claim if succeeds { was_read(result, file) }
 
@@ -65,69 +59,6 @@ fn warn_if_large(benchmark: Benchmark) {
   Log.line(
     "benchverdict: {benchmark.name}: counting this many timings exactly may need much time and memory"
   )
-}
-
-// M, if the user asked for a suite.
-spec fn wanted_size(benchmarks: [Benchmark], options: Options) -> Int? {
-  if options.suite_size is some(stated) { return stated }
-  if options.suite { benchmarks.count(one => has_both_sides(one)) } else { none }
-}
-
-spec fn wanted_verdict(
-  benchmark: Benchmark,
-  all: [Benchmark],
-  options: Options,
-  tick: Number?,
-) -> Verdict {
-  thresholds = Thresholds { alpha: options.alpha, min_shift: options.min_shift }
-  size = wanted_size(all, options)
-    else return verdict_for(benchmark.before, benchmark.after, thresholds, tick)
-  verdict_in_suite(benchmark.before, benchmark.after, thresholds, tick, p_values_of(all), size)
-}
-
-// No tick has a say in this.
-spec fn slowed_down(benchmark: Benchmark, all: [Benchmark], options: Options) -> Bool {
-  has_both_sides(benchmark) and wanted_verdict(benchmark, all, options, none) == :slower
-}
-
-spec fn is_slower_alone(benchmark: Benchmark, options: Options) -> Bool {
-  thresholds = Thresholds { alpha: options.alpha, min_shift: options.min_shift }
-  has_both_sides(benchmark)
-    and verdict_for(benchmark.before, benchmark.after, thresholds, none) == :slower
-}
-
-spec fn is_as_wanted(assessment: Assessment, all: [Benchmark], options: Options) -> Bool {
-  benchmark = assessment.benchmark
-  before = values(benchmark.before)
-  after = values(benchmark.after)
-  found = assessment.comparison else return not has_both_sides(benchmark)
-  tick = benchmark.number_of(options.tick)
-  has_both_sides(benchmark)
-    and found.verdict == wanted_verdict(benchmark, all, options, tick)
-    and found.resolution
-      == resolution_for(benchmark.before, benchmark.after, options.min_shift, tick)
-    and found.evidence.is_about(before, after)
-    and if wanted_size(all, options) is some(size) {
-      found.suite_p is some(p)
-        and is_suite_p(p.value(), p_of(before, after), p_values_of(all), size)
-    }
-}
-
-spec fn follows_the_rules(assessment: Assessment, thresholds: Thresholds, tick: Reading?) -> Bool {
-  before = assessment.benchmark.before
-  after = assessment.benchmark.after
-  stated = assessment.benchmark.number_of(tick)
-  comparison = assessment.comparison else return before.size == 0 or after.size == 0
-  before.size > 0
-    and after.size > 0
-    and comparison.verdict == verdict_for(before, after, thresholds, stated)
-    and comparison.resolution == resolution_for(before, after, thresholds.min_shift, stated)
-    and comparison.evidence.is_about(values(before), values(after))
-}
-
-spec fn gives_false_comfort(assessment: Assessment, shift: MinShift, tick: Reading?) -> Bool {
-  assessment.comparison?.verdict == :unchanged
-    and clock_is_in_doubt(assessment.benchmark, shift, tick)
 }
 
 fn assess_each(

@@ -1,6 +1,6 @@
 // Makes alpha a threshold for a whole suite of benchmarks, each of which has been assessed alone.
-import ./assessment { Assessment, Comparison }
-import ./benchmark { Benchmark }
+import ./assessment { Assessment, Comparison, has_true_p }
+import ./benchmark { Benchmark, has_both_sides }
 import ./change { Thresholds }
 import ./evidence { Timing, values }
 import ./file_format { Number }
@@ -9,10 +9,6 @@ import ./holm { Holm, is_suite_p, passes_holm }
 import ./p_value { Alpha, fractions, limit_of }
 import ./textbook { all_count, extreme_count }
 import ./verdict { Verdict, is_exact_zero, verdict_for }
-
-pub spec fn has_both_sides(benchmark: Benchmark) -> Bool {
-  benchmark.before.size > 0 and benchmark.after.size > 0
-}
 
 pub spec fn p_of(before: [Int], after: [Int]) -> Fraction {
   Fraction { part: extreme_count(before, after), whole: all_count(before, after) }
@@ -131,13 +127,6 @@ proof fn order_is_ignored(
       holm.order_is_ignored(found_p(first), all, others, size, limit)
     }
   }
-}
-
-pub spec fn has_true_p(assessment: Assessment) -> Bool {
-  benchmark = assessment.benchmark
-  found = assessment.comparison else return not has_both_sides(benchmark)
-  has_both_sides(benchmark)
-    and found.evidence.is_about(values(benchmark.before), values(benchmark.after))
 }
 
 pub proof fn true_p_values_are_found(assessments: [Assessment]) {
