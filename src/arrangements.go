@@ -1,4 +1,14 @@
 // The Go side of arrangements.stet. stet adds its types and a main function to this package.
+//
+// There are three ways to count, which all give the same tallies. Count takes the first that suits.
+//
+//  1. countEvenlySpaced is for ranks with no ties. A product formula gives their counts, so even a
+//     very long baseline is quick.
+//  2. countByHalves is for a few groups of ties whose ranks are far apart, as from a coarse clock.
+//     Those reach few of the totals in their range, and it only keeps the ones that are reached.
+//  3. countByRows is for all the rest. It keeps room for every total in the range, and adds whole
+//     runs of counts at once. That's quickest when most totals are reached, and wastes a great deal
+//     of memory when they aren't.
 package main
 
 import (
@@ -9,39 +19,57 @@ import (
 	"slices"
 )
 
-// A row holds the counts of consecutive totals, each in a slot of the same number of words. A slot
-// has room for the number of all arrangements, so nothing carries from one into the next, and one
-// addition of big numbers adds a whole run of counts.
-type row []big.Word
+// Count picks the way of counting that suits the ranks.
+func Count(ctx context.Context, ranks []Int, chosen Int) []Tally {
+	ranks = slices.Sorted(slices.Values(ranks))
+	groups := groupTies(ranks, chosen)
+	step, span := commonStep(ranks), 0
+	if len(ranks) > 0 {
+		span = (ranks[len(ranks)-1] - ranks[0]) / step
+	}
 
-// Short runs stay in the processor's cache between being multiplied, added and stored.
-const slotsPerRun = 256
-
-// An adder adds rows together, and reuses its scratch numbers.
-type adder struct {
-	slotWords    int
-	product, sum big.Int
+	switch {
+	case len(groups) == len(ranks) && span == len(ranks)-1:
+		return countEvenlySpaced(ctx, ranks, step, chosen)
+	case span > narrowSpan && hasFewPatterns(groups, chosen, chosen*(len(ranks)-chosen)):
+		return countByHalves(ctx, groups, chosen)
+	default:
+		return countByRows(ctx, ranks, groups, step, chosen)
+	}
 }
 
-// add returns target with factor times source added to it, starting at the slot firstSlot.
-func (a *adder) add(target row, firstSlot int, source row, factor *big.Int) row {
-	at := firstSlot * a.slotWords
-	target = target[:max(len(target), at+len(source))]
+// If the ranks span no more steps than this, rows have few empty slots, and are quicker than halves.
+const narrowSpan = 16
 
-	isOne := factor.BitLen() == 1
-	var addend, existing big.Int
-	for start := 0; start < len(source); start += slotsPerRun * a.slotWords {
-		end := min(start+slotsPerRun*a.slotWords, len(source))
-		term := addend.SetBits(source[start:end])
-		if !isOne {
-			term = a.product.Mul(term, factor)
+// Two different timings in each file make at most this many groups. For so few, even rows take a
+// step for each pattern, so halves are no worse however many patterns there are.
+const fewGroups = 4
+
+// hasFewPatterns says whether halves have little enough to do. A pattern says how many samples are
+// chosen from each group. With more than fewGroups, patterns are few if they don't outnumber the
+// pairs of timings, which finding the shift has to sort anyway.
+func hasFewPatterns(groups []group, chosen, pairs Int) bool {
+	return len(groups) <= fewGroups || maxPatterns(groups, chosen) <= float64(pairs)
+}
+
+// maxPatterns returns a limit on the number of patterns, as a float since it can be huge. Each group
+// gives from none to all of its samples, but no more than are chosen. The largest is left out, since
+// it has to give whatever the others don't.
+func maxPatterns(groups []group, chosen Int) float64 {
+	largest := 0
+	for at, group := range groups {
+		if group.size > groups[largest].size {
+			largest = at
 		}
-
-		// The sum has at least as many words as what it replaces, so nothing stale is left.
-		window := target[at+start : at+end]
-		copy(window, a.sum.Add(existing.SetBits(window), term).Bits())
 	}
-	return target
+
+	patterns := 1.0
+	for at, group := range groups {
+		if at != largest {
+			patterns *= float64(min(group.size, chosen) + 1)
+		}
+	}
+	return patterns
 }
 
 // commonStep returns the largest number that divides every gap between the sorted ranks.
@@ -53,16 +81,6 @@ func commonStep(ranks []Int) Int {
 		}
 	}
 	return max(step, 1)
-}
-
-// binomials returns the number of ways to choose 0, 1 and so on up to limit of n things.
-func binomials(n, limit int) []*big.Int {
-	ways := []*big.Int{big.NewInt(1)}
-	for k := 1; k <= limit; k++ {
-		next := new(big.Int).Mul(ways[k-1], big.NewInt(int64(n-k+1)))
-		ways = append(ways, next.Quo(next, big.NewInt(int64(k))))
-	}
-	return ways
 }
 
 // A group is all the samples that share a rank. ways[k] is the number of ways to choose k of them.
@@ -82,24 +100,45 @@ func groupTies(ranks []Int, chosen Int) []group {
 	return groups
 }
 
-// A pattern says how many samples are chosen from each group. Two values in each file make at most
-// four groups, and for so few, even rows take a step for each pattern. With more groups, patterns are
-// few if they don't outnumber the pairs of timings, which finding the shift has to sort anyway.
-func hasFewPatterns(groups []group, chosen, pairs Int) bool {
-	// The share of the largest group follows from those of the others.
-	patterns, largest := 1.0, 0
-	for _, group := range groups {
-		patterns *= float64(min(group.size, largest, chosen) + 1)
-		largest = max(largest, group.size)
+// binomials returns the number of ways to choose 0, 1 and so on up to limit of n things.
+func binomials(n, limit int) []*big.Int {
+	ways := []*big.Int{big.NewInt(1)}
+	for k := 1; k <= limit; k++ {
+		next := new(big.Int).Mul(ways[k-1], big.NewInt(int64(n-k+1)))
+		ways = append(ways, next.Quo(next, big.NewInt(int64(k))))
 	}
-	return len(groups) <= 4 || patterns <= float64(pairs)
+	return ways
 }
 
-func sizeOf(groups []group) (size Int) {
-	for _, group := range groups {
-		size += group.size
+// countEvenlySpaced is for ranks that are each a step above the last, as those of untied timings are.
+// Its counts are the coefficients of a polynomial in q, the Gaussian binomial: the product of
+// (1 - q^(others+size)) / (1 - q^size) for each size from 1 to chosen.
+func countEvenlySpaced(ctx context.Context, ranks []Int, step, chosen Int) []Tally {
+	others := len(ranks) - chosen
+	counts := make([]big.Int, chosen*others+1)
+	counts[0].SetInt64(1)
+	lowest := 0
+	for size := 1; size <= chosen; size++ {
+		if ctx.Err() != nil {
+			return nil // The caller has gone, and won't see this.
+		}
+		lowest += ranks[size-1]
+
+		// Each division is exact, and leaves a polynomial of this degree.
+		degree := size * others
+		for at := degree; at >= others+size; at-- {
+			counts[at].Sub(&counts[at], &counts[at-others-size])
+		}
+		for at := size; at <= degree; at++ {
+			counts[at].Add(&counts[at], &counts[at-size])
+		}
 	}
-	return size
+
+	tallies := make([]Tally, len(counts))
+	for at := range counts {
+		tallies[at] = Tally{Total: lowest + at*step, Count: &counts[at]}
+	}
+	return tallies
 }
 
 // countByHalves joins each choice from one half of the groups with each from the other. It takes a
@@ -137,6 +176,13 @@ func countByHalves(ctx context.Context, groups []group, chosen Int) []Tally {
 		tallies = append(tallies, Tally{Total: total, Count: counts[total]})
 	}
 	return tallies
+}
+
+func sizeOf(groups []group) (size Int) {
+	for _, group := range groups {
+		size += group.size
+	}
+	return size
 }
 
 // countByRows goes through the groups of tied ranks from the lowest up. After each group, rows[size]
@@ -195,55 +241,37 @@ func countByRows(ctx context.Context, ranks []Int, groups []group, step, chosen 
 	return tallies
 }
 
-// countEvenlySpaced is for ranks that are each a step above the last, as those of untied timings are.
-// Its counts are the coefficients of a polynomial in q, the Gaussian binomial: the product of
-// (1 - q^(others+size)) / (1 - q^size) for each size from 1 to chosen.
-func countEvenlySpaced(ctx context.Context, ranks []Int, step, chosen Int) []Tally {
-	others := len(ranks) - chosen
-	counts := make([]big.Int, chosen*others+1)
-	counts[0].SetInt64(1)
-	lowest := 0
-	for size := 1; size <= chosen; size++ {
-		if ctx.Err() != nil {
-			return nil // The caller has gone, and won't see this.
-		}
-		lowest += ranks[size-1]
+// A row holds the counts of consecutive totals, each in a slot of the same number of words. A slot
+// has room for the number of all arrangements, so nothing carries from one into the next, and one
+// addition of big numbers adds a whole run of counts.
+type row []big.Word
 
-		// Each division is exact, and leaves a polynomial of this degree.
-		degree := size * others
-		for at := degree; at >= others+size; at-- {
-			counts[at].Sub(&counts[at], &counts[at-others-size])
-		}
-		for at := size; at <= degree; at++ {
-			counts[at].Add(&counts[at], &counts[at-size])
-		}
-	}
+// Short runs stay in the processor's cache between being multiplied, added and stored.
+const slotsPerRun = 256
 
-	tallies := make([]Tally, len(counts))
-	for at := range counts {
-		tallies[at] = Tally{Total: lowest + at*step, Count: &counts[at]}
-	}
-	return tallies
+// An adder adds rows together, and reuses its scratch numbers.
+type adder struct {
+	slotWords    int
+	product, sum big.Int
 }
 
-// If the ranks span no more steps than this, rows have few empty slots, and are quicker than halves.
-const narrowSpan = 16
+// add returns target with factor times source added to it, starting at the slot firstSlot.
+func (a *adder) add(target row, firstSlot int, source row, factor *big.Int) row {
+	at := firstSlot * a.slotWords
+	target = target[:max(len(target), at+len(source))]
 
-// Count picks the way of counting that suits the ranks.
-func Count(ctx context.Context, ranks []Int, chosen Int) []Tally {
-	ranks = slices.Sorted(slices.Values(ranks))
-	groups := groupTies(ranks, chosen)
-	step, span := commonStep(ranks), 0
-	if len(ranks) > 0 {
-		span = (ranks[len(ranks)-1] - ranks[0]) / step
-	}
+	isOne := factor.BitLen() == 1
+	var addend, existing big.Int
+	for start := 0; start < len(source); start += slotsPerRun * a.slotWords {
+		end := min(start+slotsPerRun*a.slotWords, len(source))
+		term := addend.SetBits(source[start:end])
+		if !isOne {
+			term = a.product.Mul(term, factor)
+		}
 
-	switch {
-	case len(groups) == len(ranks) && span == len(ranks)-1:
-		return countEvenlySpaced(ctx, ranks, step, chosen)
-	case span > narrowSpan && hasFewPatterns(groups, chosen, chosen*(len(ranks)-chosen)):
-		return countByHalves(ctx, groups, chosen)
-	default:
-		return countByRows(ctx, ranks, groups, step, chosen)
+		// The sum has at least as many words as what it replaces, so nothing stale is left.
+		window := target[at+start : at+end]
+		copy(window, a.sum.Add(existing.SetBits(window), term).Bits())
 	}
+	return target
 }
