@@ -114,6 +114,13 @@ pub fn Resolution.of(
   if finds_ticks(pool, error, threshold) { :coarse } else { :fine }
 }
 
+pub proof fn exact_ones_are_fine(pool: [Int], shift: MinShift, tick: Number?) {
+  require tick is some(stated) and stated.digits == 0
+  require every timing in pool { timing == 1 }
+
+  claim resolution_of(pool, shift, tick) == :fine
+}
+
 // The clock is the same, whichever side its timings are on.
 pub proof fn order_is_ignored(pool: [Int], other: [Int], shift: MinShift, tick: Number?) {
   require is_permutation(pool, other)

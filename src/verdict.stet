@@ -141,22 +141,6 @@ fn weigh_against_growth(from: [Timing], to: [Timing], shift: MinShift) -> Eviden
   Evidence.of(grow(from, u64(shift.units)), grow(to, 0))
 }
 
-// Adds to the direct test all that it takes to rule out a change.
-fn Findings.complete(
-  take direct: Evidence,
-  before: [Timing],
-  after: [Timing],
-  shift: MinShift,
-  tick: Reading?,
-) -> Findings {
-  Findings {
-    direct,
-    against_slowdown: weigh_against_growth(before, after, shift),
-    against_speedup: weigh_against_growth(after, before, shift),
-    resolution: Resolution.of(before, after, shift, tick),
-  }
-}
-
 fn are_exact_zeros(before: [Timing], after: [Timing], tick: Reading?) -> Bool {
   claim result == is_exact_zero(values(before) + values(after), tick?.number())
 
@@ -177,9 +161,26 @@ pub fn Findings.of(before: [Timing], after: [Timing], shift: MinShift, tick: Rea
 
   direct = Evidence.of(before, after)
   if are_exact_zeros(before, after, tick) {
-    Findings.complete(direct, as_ones(before), as_ones(after), shift, tick)
-  } else {
-    Findings.complete(direct, before, after, shift, tick)
+    ones_before = as_ones(before)
+    ones_after = as_ones(after)
+    proof resolution.exact_ones_are_fine(
+      values(ones_before) + values(ones_after),
+      shift,
+      tick?.number(),
+    )
+    return Findings {
+      direct,
+      against_slowdown: weigh_against_growth(ones_before, ones_after, shift),
+      against_speedup: weigh_against_growth(ones_after, ones_before, shift),
+      resolution: :fine,
+    }
+  }
+
+  Findings {
+    direct,
+    against_slowdown: weigh_against_growth(before, after, shift),
+    against_speedup: weigh_against_growth(after, before, shift),
+    resolution: Resolution.of(before, after, shift, tick),
   }
 }
 
