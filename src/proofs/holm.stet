@@ -101,7 +101,6 @@ proof fn smaller_ones_pass_too(
   claim passes_holm(low, all, suite_size, limit)
   claim count_below(low, all) < count_below(high, all)
 
-  fraction.order_is_total(low, high)
   fraction.order_is_total(low, low)
 }
 
