@@ -3,6 +3,10 @@ benchverdict tells you which benchmarks really slowed down, so that a build is s
 and not for noise. You give it repeated timings from before and after a change. It ranks them, counts
 every arrangement of those ranks exactly, ties included, and gives each benchmark a verdict.
 
+The next three sections are enough to start. The rules of a verdict are proved, provided that the counts
+are true, and the counts are checked on every run. The last section says just what's proved and what's
+only tested.
+
 ## Running it
 Build it with `stet build`, which needs Go 1.23 or later, since Go's math/big does the counting. That
 writes tmp/main, and the folder tmp/main.foreign, which has to stay beside it. Then give it two files:
