@@ -141,6 +141,17 @@ pub fn assess(benchmark: Benchmark, thresholds: Thresholds, tick: Reading?) -> A
   after = benchmark.after
   proof mirror.the_rules_are_mirrored(before, after, thresholds, stated)
   findings = Findings.of(before, after, thresholds.min_shift, benchmark.in_own_unit(tick))
+
+  // These steps save the prover a long search.
+  prove (findings.resolution == :unknown)
+    == (tick is none
+      and clock_is_in_doubt(benchmark, thresholds.min_shift, tick)
+      and not values(before).has(0))
+  prove if findings.resolution != :reads_zero {
+    (findings.resolution == :long_tick)
+      == (tick is not none and clock_is_in_doubt(benchmark, thresholds.min_shift, tick))
+  }
+
   comparison = Comparison {
     verdict: decide(before, after, findings, thresholds),
     evidence: findings.direct,
